@@ -1,0 +1,15 @@
+# Notes
+
+## Open questions about the spec
+1. **Where does the sync raster start?** The spec gives it a step but no origin. It starts at the channel raster's origin, which is the only origin that a call gets, and the sync signal is taken to be at the carrier's center. If sync points should count from 0 Hz or from an origin of their own, the offsets will differ, but no verdict will.
+2. **Can the sync offset reject a carrier?** The spec's first line has a carrier "fit" a sync-raster offset, but no tolerance is given. So the offset is reported on every call, and never rejects.
+3. **May licensed blocks overlap?** The spec only speaks of blocks that touch or are apart. An overlap or a repeat is likely to be a typo in a license, and joining such blocks could put a carrier on someone else's spectrum, so the table is refused.
+
+## Rules that must always hold
+1. The radio is never cleared to use a hertz that isn't licensed, guards included: both edges lie inside one run of blocks that touch end to end.
+2. Blocks that are even one hertz apart never count as one run.
+3. An accepted center is a whole number of raster steps from the raster's origin.
+4. A carrier that meets those rules is never turned away.
+5. The sync offset is the distance to the nearest sync point, and is never more than half a sync step.
+6. A retune check never allocates, frees, panics or hangs.
+7. A planner's list has exactly the centers in the band that the radio would accept.
