@@ -7,6 +7,7 @@ must not panic
 must terminate
 
 import ./grid
+import ./runs
 
 // A frequency, or a distance between two. For a number from outside, use `Hertz.of(n)`.
 pub type Hertz = grid.Hertz
@@ -31,3 +32,31 @@ pub fn Rasters.sync_offset(self, center: Hertz) -> Hertz {
 
   grid.distance_to_nearest(center, @origin, @sync_step)
 }
+
+// The spectrum from `low` to `high`. Two blocks touch if one's `high` is the other's `low`.
+pub type Block = runs.Block
+
+// `:overlapping_block` has the index of the first block that overlaps an earlier one.
+pub type LoadError = runs.LoadError
+
+// An operator's licensed spectrum, with room for n blocks. It's a plain value that owns no memory.
+pub type Licenses<n> { slots: [Block; n], run_count: Size } where run_count <= n
+  claim runs.are_apart(@runs())
+
+// Builds the table from blocks in any order, and joins those that touch.
+pub fn Licenses.load<n>(blocks: [Block]) -> Licenses<n> fails LoadError {
+  claim never allocates
+  claim fails == (blocks.size > n or runs.has_overlap(blocks))
+  claim if succeeds {
+    every hertz: Hertz {
+      runs.covers(result.runs(), hertz) == runs.covers(blocks, hertz)
+    }
+  }
+
+  var slots = [Block { low: 0, high: 1 }; n]  // Nothing reads the slots that are left over.
+  run_count = runs.join(blocks, edit slots)
+  Licenses { slots, run_count }
+}
+
+// The runs of touching blocks, each as one block, in rising order.
+pub fn Licenses.runs<n>(self) -> [Block] { @slots[..@run_count] }

@@ -22,3 +22,27 @@ test "the rasters work at the largest numbers" {
   expect widest.has_center(0) and not widest.has_center(1)
   expect widest.sync_offset(top / 2 + 1) == top / 2
 }
+
+fn block(low: Hertz, high: Hertz) -> Block { Block { low, high } }
+
+test "touching blocks join in whatever order they come" {
+  blocks = [block(10, 20), block(20, 30), block(30, 40), block(50, 60)]
+  order = [each(0..4), each(0..4), each(0..4), each(0..4)]
+  if Set.of(order).size < 4 { return }
+  expect Licenses<4>.load(order.map(at => blocks[at])).runs() == [block(10, 40), block(50, 60)]
+}
+
+test "blocks that are one hertz apart stay apart" {
+  expect Licenses<2>.load([block(21, 30), block(10, 20)]).runs() == [block(10, 20), block(21, 30)]
+}
+
+test "an overlapping block is refused, and named" {
+  clash = each(block(19, 25), block(5, 11), block(10, 20), block(12, 13), block(0, 99))
+  expect Licenses<4>.load([block(10, 20), block(30, 40), clash]) fails :overlapping_block(2)
+}
+
+test "a table takes from none to as many blocks as it has room for" {
+  expect Licenses<2>.load([]).runs().is_empty()
+  expect Licenses<2>.load([block(0, 1), block(1, top)]).runs() == [block(0, top)]
+  expect Licenses<2>.load([block(0, 1), block(1, 2), block(2, 3)]) fails :too_many_blocks
+}
