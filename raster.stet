@@ -6,6 +6,7 @@ must be proved
 must not panic
 must terminate
 
+import ./edges
 import ./grid
 import ./runs
 
@@ -60,3 +61,50 @@ pub fn Licenses.load<n>(blocks: [Block]) -> Licenses<n> fails LoadError {
 
 // The runs of touching blocks, each as one block, in rising order.
 pub fn Licenses.runs<n>(self) -> [Block] { @slots[..@run_count] }
+
+// A carrier's bandwidth and guards. Its `lower_edge(center)` and `upper_edge(center)` give the
+// guard-widened edges.
+pub type Channel = edges.Channel
+
+pub type Edge = edges.Edge
+pub type Verdict = edges.Verdict
+
+// Make one with `Answer {}` before the tuning loop. Each check overwrites all of it.
+pub data Answer { verdict: Verdict = :unchecked, sync_offset: Hertz = 0 }
+
+// Whether the center is on the raster, with both guard-widened edges inside one run.
+pub spec fn is_legal(center: Hertz, channel: Channel, rasters: Rasters, licensed: [Block]) -> Bool {
+  grid.is_point(center, rasters.origin, rasters.channel_step)
+    and runs.spans(licensed, channel.lower_edge(center), channel.upper_edge(center))
+}
+
+// Decides one retune. The sync offset is reported whatever the verdict is.
+pub fn Licenses.check<n>(
+  self,
+  center: Hertz,
+  channel: Channel,
+  rasters: Rasters,
+  edit answer: Answer,
+) {
+  claim never allocates
+  claim never frees
+  claim (answer.verdict is :accepted) == is_legal(center, channel, rasters, @runs())
+  claim answer.verdict
+    == if grid.is_point(center, rasters.origin, rasters.channel_step) {
+      edges.expected(@runs(), channel.lower_edge(center), center, channel.upper_edge(center))
+    } else {
+      :off_raster
+    }
+
+  claim grid.is_distance_to_nearest(answer.sync_offset, center, rasters.origin, rasters.sync_step)
+  claim 2 * answer.sync_offset <= rasters.sync_step
+
+  answer = Answer {
+    verdict: if rasters.has_center(center) {
+      edges.judge(@runs(), channel, center)
+    } else {
+      :off_raster
+    },
+    sync_offset: rasters.sync_offset(center),
+  }
+}

@@ -46,3 +46,62 @@ test "a table takes from none to as many blocks as it has room for" {
   expect Licenses<2>.load([block(0, 1), block(1, top)]).runs() == [block(0, top)]
   expect Licenses<2>.load([block(0, 1), block(1, 2), block(2, 3)]) fails :too_many_blocks
 }
+
+const any_center = Rasters { origin: 0, channel_step: 1, sync_step: 100 }
+
+// It reaches 12 Hz below its center, and 13 above.
+const narrow = Channel { bandwidth: 20, lower_guard: 2, upper_guard: 3 }
+
+// The runs are 100 to 300, and 301 to 400.
+const three_blocks = [block(100, 200), block(200, 300), block(301, 400)]
+
+fn verdict_for(blocks: [Block], center: Hertz, channel: Channel = narrow) -> Verdict {
+  var answer = Answer {}
+  Licenses<4>.load(blocks).check(center, channel, any_center, edit answer)
+  answer.verdict
+}
+
+test "an edge may sit on a run's boundary, but not one hertz past it" {
+  expect verdict_for(three_blocks, each(112, 287, 313, 387)) == :accepted
+  expect verdict_for(three_blocks, 111) == :unlicensed_edge(:lower)
+  expect verdict_for(three_blocks, 388) == :unlicensed_edge(:upper)
+}
+
+test "a carrier may cross from one block to another that touches it" {
+  expect verdict_for(three_blocks, 200) == :accepted
+}
+
+test "a gap of one hertz stops a carrier, and the edge beyond it is named" {
+  expect verdict_for(three_blocks, each(288, 300)) == :crosses_gap(:upper)
+  expect verdict_for(three_blocks, each(301, 312)) == :crosses_gap(:lower)
+}
+
+test "the half hertz of an odd bandwidth counts" {
+  odd = Channel { bandwidth: 21, lower_guard: 0, upper_guard: 0 }
+  expect verdict_for(three_blocks, each(111, 389), odd) == :accepted
+  expect verdict_for(three_blocks, 110, odd) == :unlicensed_edge(:lower)
+  expect verdict_for(three_blocks, 390, odd) == :unlicensed_edge(:upper)
+}
+
+test "with no licenses, the lower edge is the first to fail" {
+  expect verdict_for([], 200) == :unlicensed_edge(:lower)
+}
+
+test "edges below zero or past the largest Int are refused" {
+  everything = [block(0, top)]
+  huge = Channel { bandwidth: top, lower_guard: top, upper_guard: top }
+  expect verdict_for(everything, each(12, top - 13)) == :accepted
+  expect verdict_for(everything, 11) == :unlicensed_edge(:lower)
+  expect verdict_for(everything, top - 12) == :unlicensed_edge(:upper)
+  expect verdict_for(everything, each(0, top), huge) == :unlicensed_edge(:lower)
+}
+
+test "the raster is the first rule, and nothing is left of an earlier answer" {
+  licenses = Licenses<4>.load(three_blocks)
+  var answer = Answer {}
+  expect answer.verdict == :unchecked
+  licenses.check(155, narrow, rasters, edit answer)
+  expect answer == Answer { verdict: :accepted, sync_offset: 50 }
+  licenses.check(504, narrow, rasters, edit answer)
+  expect answer == Answer { verdict: :off_raster, sync_offset: 1 }
+}
