@@ -8,6 +8,7 @@ must terminate
 
 import ./edges
 import ./grid
+import ./planning
 import ./runs
 
 // A frequency, or a distance between two. For a number from outside, use `Hertz.of(n)`.
@@ -107,4 +108,21 @@ pub fn Licenses.check<n>(
     },
     sync_offset: rasters.sync_offset(center),
   }
+}
+
+// Lists, in rising order, every center from `from` to `to` inclusive that `check` would accept.
+// This is for planning tools. It allocates, so keep it out of the tuning loop.
+pub fn Licenses.legal_centers<n>(
+  self,
+  channel: Channel,
+  rasters: Rasters,
+  from: Hertz,
+  to: Hertz,
+) -> List<Hertz> {
+  claim planning.is_rising(result)
+  claim every center: Hertz {
+    result.has(center) == (from <= center <= to and is_legal(center, channel, rasters, @runs()))
+  }
+
+  planning.centers(@runs(), channel, rasters.origin, rasters.channel_step, from, to)
 }

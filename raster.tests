@@ -105,3 +105,22 @@ test "the raster is the first rule, and nothing is left of an earlier answer" {
   licenses.check(504, narrow, rasters, edit answer)
   expect answer == Answer { verdict: :off_raster, sync_offset: 1 }
 }
+
+test "a band's list has each run's centers, and includes the band's ends" {
+  licenses = Licenses<4>.load(three_blocks)
+  expect licenses.legal_centers(narrow, rasters, 265, 325) == [265, 275, 285, 315, 325]
+  expect licenses.legal_centers(narrow, rasters, 266, 324) == [275, 285, 315]
+  expect licenses.legal_centers(narrow, rasters, 0, top).size == 26
+}
+
+test "a band that's unlicensed or backward has no centers" {
+  (from, to) = each((500, 900), (286, 314), (325, 265))
+  expect Licenses<4>.load(three_blocks).legal_centers(narrow, rasters, from, to).is_empty()
+}
+
+test "listing passes over unlicensed spectrum, right up to the largest Int" {
+  licenses = Licenses<2>.load([block(0, 25), block(top - 26, top)])
+  expect licenses.legal_centers(narrow, any_center, 0, top) == [12, top - 14, top - 13]
+  sparse = Rasters { origin: top - 13, channel_step: top, sync_step: 1 }
+  expect licenses.legal_centers(narrow, sparse, 0, top) == [top - 13]
+}

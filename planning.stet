@@ -1,0 +1,74 @@
+// Lists legal centers a run at a time, so that unlicensed spectrum costs nothing to pass over.
+import ./edges { Channel }
+import ./grid { Hertz, Width }
+import ./runs { Block }
+
+pub spec fn is_rising(centers: [Hertz]) -> Bool {
+  every later in 0..centers.size {
+    every earlier in 0..later { centers[earlier] < centers[later] }
+  }
+}
+
+// Lists the raster's points from `from` to `to` at which the channel fits in a run.
+pub fn centers(
+  licensed: [Block],
+  channel: Channel,
+  origin: Hertz,
+  step: Width,
+  from: Hertz,
+  to: Hertz,
+) -> List<Hertz> {
+  proved require runs.are_apart(licensed)
+  claim is_rising(result)
+  claim every center: Hertz {
+    result.has(center)
+      == (from <= center <= to
+        and grid.is_point(center, origin, step)
+        and runs.spans(licensed, channel.lower_edge(center), channel.upper_edge(center)))
+  }
+
+  below = -channel.lower_edge(0)
+  above = channel.upper_edge(0)
+  var found = List<Hertz>()
+  for at, run in licensed {
+    invariant is_rising(found)
+    invariant every center: Hertz {
+      found.has(center)
+        == (from <= center <= to
+          and grid.is_point(center, origin, step)
+          and runs.spans(licensed[..at], center - below, center + above))
+    }
+
+    low = max(below + run.low, i128(from))
+    high = min(i128(run.high) - above, i128(to))
+    if low <= high { push_points(edit found, Int(low), Int(high), origin, step) }
+  }
+
+  found
+}
+
+// Appends the raster's points from `low` to `high`.
+fn push_points(edit found: List<Hertz>, low: Hertz, high: Hertz, origin: Hertz, step: Width) {
+  proved require is_rising(found) and every center in found { center < low }
+  claim is_rising(found)
+  claim every center: Hertz {
+    found.has(center)
+      == ((old found).has(center)
+        or (low <= center <= high and grid.is_point(center, origin, step)))
+  }
+
+  // The step past the last point may not fit in an Int.
+  var next = i128(low) + (origin - low).floor_mod(step)
+  while next <= high {
+    invariant low <= next and grid.is_point(next, origin, step)
+    invariant is_rising(found) and every center in found { center < next }
+    invariant every center: Hertz {
+      found.has(center)
+        == ((old found).has(center)
+          or (low <= center < next and center <= high and grid.is_point(center, origin, step)))
+    }
+
+    found.push(Int(next))
+    next += step
+  }
+}
