@@ -1,0 +1,67 @@
+// The package's rules, stated about the blocks as the operator gave them. The claims don't use the
+// package's own runs, edges or spec functions, so a slip in those can't hide here. Users can't
+// import this file.
+import ./grid
+import ./raster { Answer, Block, Channel, Hertz, Licenses, Rasters }
+import ./runs
+
+part proofs/lemmas
+
+// Whether the spectrum from `hertz` to `hertz + 1` is in a block.
+spec fn is_licensed(blocks: [Block], hertz: Int) -> Bool {
+  any block in blocks { block.low <= hertz and hertz + 1 <= block.high }
+}
+
+// Whether the carrier or its guards take any of the spectrum from `hertz` to `hertz + 1`. It's
+// doubled, so that half a bandwidth is exact.
+spec fn occupies(center: Hertz, channel: Channel, hertz: Int) -> Bool {
+  2 * (hertz + 1) > 2 * center - channel.bandwidth - 2 * channel.lower_guard
+    and 2 * hertz < 2 * center + channel.bandwidth + 2 * channel.upper_guard
+}
+
+spec fn uses_only(blocks: [Block], center: Hertz, channel: Channel) -> Bool {
+  every hertz: Int {
+    if occupies(center, channel, hertz) { is_licensed(blocks, hertz) }
+  }
+}
+
+// A whole number of any size or sign.
+spec data Steps { count: Int }
+
+spec fn is_whole_steps(frequency: Int, origin: Int, step: Int) -> Bool {
+  any steps: Steps { frequency == origin + steps.count * step }
+}
+
+// Loads a table and checks one carrier, as a radio does.
+pub fn load_then_check(
+  blocks: [Block],
+  center: Hertz,
+  channel: Channel,
+  rasters: Rasters,
+) -> Answer {
+  // Not one hertz of anyone else's spectrum is used, so no gap is ever bridged. And a carrier on
+  // the raster that keeps to the operator's spectrum is never turned away.
+  claim if succeeds {
+    (result.verdict is :accepted)
+      == (is_whole_steps(center, rasters.origin, rasters.channel_step)
+        and uses_only(blocks, center, channel))
+  }
+
+  // Some sync point is exactly this far away, and none is nearer.
+  claim if succeeds {
+    is_whole_steps(center - result.sync_offset, rasters.origin, rasters.sync_step)
+      or is_whole_steps(center + result.sync_offset, rasters.origin, rasters.sync_step)
+  }
+
+  claim if succeeds {
+    every nearer in center - result.sync_offset + 1..center + result.sync_offset {
+      not is_whole_steps(nearer, rasters.origin, rasters.sync_step)
+    }
+  }
+
+  licenses = Licenses<64>.load(blocks)
+  var answer = Answer {}
+  licenses.check(center, channel, rasters, edit answer)
+  proof one_run_means_all_licensed(licenses.runs(), blocks, center, channel)
+  answer
+}
