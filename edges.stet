@@ -7,8 +7,7 @@ import ./runs { Block }
 pub data Channel { bandwidth: Width, lower_guard: Hertz, upper_guard: Hertz }
 
 // The edges are i128s since one may be below zero, or past the largest Int. An odd bandwidth puts
-// them on a half hertz, and they're rounded outward. Blocks end on whole numbers, so that gives the
-// same verdict as the exact edges would.
+// them on a half hertz, and they're rounded outward.
 pub fn Channel.lower_edge(self, center: Hertz) -> i128 {
   claim 2 * result <= 2 * center - @bandwidth - 2 * @lower_guard <= 2 * result + 1
 
@@ -31,25 +30,33 @@ pub type Verdict =
   | unlicensed_edge(Edge)  // This edge isn't in any block.
   | crosses_gap(Edge)      // Both edges are licensed, but a gap cuts this one off from the center.
 
-// What the edge and run rules say of a carrier.
-pub spec fn expected(licensed: [Block], lower: Int, center: Int, upper: Int) -> Verdict {
-  if not runs.holds(licensed, lower) { return :unlicensed_edge(:lower) }
-  if not runs.holds(licensed, upper) { return :unlicensed_edge(:upper) }
-  if not runs.spans(licensed, lower, center) { return :crosses_gap(:lower) }
-  if not runs.spans(licensed, center, upper) { return :crosses_gap(:upper) }
+// What the edge and run rules say of a carrier. It works in half hertz, so nothing is rounded.
+pub spec fn expected(licensed: [Block], channel: Channel, center: Hertz) -> Verdict {
+  lower = 2 * (center - channel.lower_guard) - channel.bandwidth
+  upper = 2 * (center + channel.upper_guard) + channel.bandwidth
+  if not spans_halves(licensed, lower, lower) { return :unlicensed_edge(:lower) }
+  if not spans_halves(licensed, upper, upper) { return :unlicensed_edge(:upper) }
+  if not spans_halves(licensed, lower, 2 * center) { return :crosses_gap(:lower) }
+  if not spans_halves(licensed, 2 * center, upper) { return :crosses_gap(:upper) }
   :accepted
+}
+
+spec fn spans_halves(licensed: [Block], low: Int, high: Int) -> Bool {
+  any run in licensed { 2 * run.low <= low and high <= 2 * run.high }
 }
 
 pub fn judge(licensed: [Block], channel: Channel, center: Hertz) -> Verdict {
   proved require runs.are_apart(licensed)
-  spec low = channel.lower_edge(center)
-  spec high = channel.upper_edge(center)
-  claim result == expected(licensed, low, center, high)
-  claim (result is :accepted) == runs.spans(licensed, low, high)
+  claim result == expected(licensed, channel, center)
+  claim (result is :accepted)
+    == runs.spans(licensed, channel.lower_edge(center), channel.upper_edge(center))
 
-  run = runs.find(licensed, channel.lower_edge(center)) else return :unlicensed_edge(:lower)
+  // An edge on a half hertz is only licensed if the whole numbers on both sides of it are in a run.
+  odd = channel.bandwidth % 2
+  lower = channel.lower_edge(center)
   upper = channel.upper_edge(center)
+  run = runs.find(licensed, lower, lower + odd) else return :unlicensed_edge(:lower)
   if upper <= run.high { return :accepted }
-  if runs.find(licensed, upper) is none { return :unlicensed_edge(:upper) }
+  if runs.find(licensed, upper - odd, upper) is none { return :unlicensed_edge(:upper) }
   :crosses_gap(if center <= run.high { :upper } else { :lower })
 }

@@ -92,7 +92,7 @@ pub fn Licenses.check<n>(
   claim (answer.verdict is :accepted) == is_legal(center, channel, rasters, @runs())
   claim answer.verdict
     == if grid.is_point(center, rasters.origin, rasters.channel_step) {
-      edges.expected(@runs(), channel.lower_edge(center), center, channel.upper_edge(center))
+      edges.expected(@runs(), channel, center)
     } else {
       :off_raster
     }

@@ -83,6 +83,12 @@ test "the half hertz of an odd bandwidth counts" {
   expect verdict_for(three_blocks, 390, odd) == :unlicensed_edge(:upper)
 }
 
+test "an edge that's half a hertz outside a block is unlicensed" {
+  odd = Channel { bandwidth: 21, lower_guard: 0, upper_guard: 0 }
+  expect verdict_for(three_blocks, each(311, 411), odd) == :unlicensed_edge(:lower)
+  expect verdict_for(three_blocks, 290, odd) == :unlicensed_edge(:upper)
+}
+
 test "with no licenses, the lower edge is the first to fail" {
   expect verdict_for([], 200) == :unlicensed_edge(:lower)
 }

@@ -85,24 +85,20 @@ fn add(edit runs: [Block], count: Size, block: Block) -> Size? {
   from + 1 + count - to
 }
 
-// Whether a frequency is in some block, or on its boundary.
-pub spec fn holds(blocks: [Block], frequency: Int) -> Bool {
-  any block in blocks { block.low <= frequency <= block.high }
-}
-
 // Whether one run has everything from `low` to `high`.
 pub spec fn spans(runs: [Block], low: Int, high: Int) -> Bool {
   any run in runs { run.low <= low and high <= run.high }
 }
 
-// Returns the run that a frequency is in, or on the boundary of.
-pub fn find(runs: [Block], frequency: i128) -> Block? {
-  proved require are_apart(runs)
-  claim (result is not none) == holds(runs, frequency)
+// Returns the run that has everything from `low` to `high`.
+pub fn find(runs: [Block], low: i128, high: i128) -> Block? {
+  proved require are_apart(runs) and low <= high
+  claim (result is not none) == spans(runs, low, high)
   claim if result is some(found) {
-    runs.has(found) and every run in runs { (run.low <= frequency <= run.high) == (run == found) }
+    runs.has(found)
+      and every run in runs { (run.low <= low and high <= run.high) == (run == found) }
   }
 
-  run = try runs.get(runs.partition_point(each_run => each_run.high < frequency))
-  if run.low <= frequency { run } else { none }
+  run = try runs.get(runs.partition_point(each_run => each_run.high < high))
+  if run.low <= low { run } else { none }
 }
