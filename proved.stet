@@ -7,6 +7,14 @@ import ./runs
 
 part proofs/lemmas
 
+const table_size = 64
+
+spec fn has_shared_hertz(blocks: [Block]) -> Bool {
+  any i, a in blocks {
+    any j, b in blocks { i != j and max(a.low, b.low) < min(a.high, b.high) }
+  }
+}
+
 // Whether the spectrum from `hertz` to `hertz + 1` is in a block.
 spec fn is_licensed(blocks: [Block], hertz: Int) -> Bool {
   any block in blocks { block.low <= hertz and hertz + 1 <= block.high }
@@ -39,6 +47,9 @@ pub fn load_then_check(
   channel: Channel,
   rasters: Rasters,
 ) -> Answer {
+  // A table that fits is only refused if some hertz is in two of its blocks.
+  claim fails == (blocks.size > table_size or has_shared_hertz(blocks))
+
   // Not one hertz of anyone else's spectrum is used, so no gap is ever bridged. And a carrier on
   // the raster that keeps to the operator's spectrum is never turned away.
   claim if succeeds {
@@ -59,7 +70,7 @@ pub fn load_then_check(
     }
   }
 
-  licenses = Licenses<64>.load(blocks)
+  licenses = Licenses<table_size>.load(blocks)
   var answer = Answer {}
   licenses.check(center, channel, rasters, edit answer)
   proof one_run_means_all_licensed(licenses.runs(), blocks, center, channel)

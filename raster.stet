@@ -89,6 +89,8 @@ pub fn Licenses.check<n>(
 ) {
   claim never allocates
   claim never frees
+  claim never panics
+  claim terminates
   claim (answer.verdict is :accepted) == is_legal(center, channel, rasters, @runs())
   claim answer.verdict
     == if grid.is_point(center, rasters.origin, rasters.channel_step) {
