@@ -22,6 +22,16 @@ pub fn Channel.upper_edge(self, center: Hertz) -> i128 {
 
 pub type Edge = lower | upper
 
+// Where the edge that a verdict names is.
+pub fn Channel.edge(self, side: Edge, center: Hertz) -> i128 {
+  claim result == if side is :lower { @lower_edge(center) } else { @upper_edge(center) }
+
+  match side {
+    :lower => @lower_edge(center)
+    :upper => @upper_edge(center)
+  }
+}
+
 // The rules are tried in this order, and the lower edge before the upper.
 pub type Verdict =
   | unchecked  // No check has written to this Answer yet.
