@@ -99,6 +99,8 @@ pub fn find(runs: [Block], low: i128, high: i128) -> Block? {
       and every run in runs { (run.low <= low and high <= run.high) == (run == found) }
   }
 
-  run = try runs.get(runs.partition_point(each_run => each_run.high < high))
+  // No run reaches past the largest Int, and the search is faster in 64 bits.
+  reach = try Int.of(high)
+  run = try runs.get(runs.partition_point(each_run => each_run.high < reach))
   if run.low <= low { run } else { none }
 }
