@@ -130,3 +130,22 @@ test "listing passes over unlicensed spectrum, right up to the largest Int" {
   sparse = Rasters { origin: top - 13, channel_step: top, sync_step: 1 }
   expect licenses.legal_centers(narrow, sparse, 0, top) == [top - 13]
 }
+
+test "a full table of thousands of blocks joins each pair, and keeps each gap" {
+  // The pairs come from the top down, and each makes a run of 99 Hz.
+  blocks = List.filled_by(4096, i => block(50 * (4095 - i), 50 * (4096 - i) - Int(i % 2 == 0)))
+  licenses = Licenses<4096>.load(blocks)
+  expect licenses.runs() == List.filled_by(2048, i => block(100 * i, 100 * i + 99))
+
+  snug = Channel { bandwidth: 98, lower_guard: 0, upper_guard: 1 }
+  centers = licenses.legal_centers(snug, any_center, 0, top)
+  expect centers == List.filled_by(2048, i => 100 * i + 49)
+
+  var answer = Answer {}
+  for center in centers {
+    licenses.check(center, snug, any_center, edit answer)
+    expect answer.verdict == :accepted
+    licenses.check(center + 1, snug, any_center, edit answer)
+    expect answer.verdict != :accepted
+  }
+}
