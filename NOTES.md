@@ -13,3 +13,12 @@
 5. The sync offset is the distance to the nearest sync point, and is never more than half a sync step.
 6. A retune check never allocates, frees, panics or hangs.
 7. A planner's list has exactly the centers in the band that the radio would accept.
+
+## Other rules
+- A block includes both of its ends, so an edge may sit exactly on one. Two blocks touch only if one's `high` equals the other's `low`: 100 to 200 and 201 to 300 are one hertz apart.
+- An odd bandwidth puts the edges on half hertz, and they're judged exactly. An edge's reported frequency is rounded outward.
+- The sync offset has no sign, and is reported for a rejected carrier too.
+- If gaps cut both edges off from the center, the lower edge is named.
+- A band limits the centers and not the edges, and includes both of its ends. One whose ends are backward is empty.
+- A table's room counts the blocks as they're given, before any are joined.
+- An `Answer` that no check has written says `:unchecked`.
