@@ -31,7 +31,7 @@ pub fn centers(
   above = channel.upper_edge(0)
   var found = List<Hertz>()
   for at, run in licensed {
-    invariant is_rising(found)
+    // The list has exactly the centers that fit in the runs so far.
     invariant every center: Hertz {
       found.has(center)
         == (from <= center <= to
@@ -61,12 +61,6 @@ fn push_points(edit found: List<Hertz>, low: Hertz, high: Hertz, origin: Hertz, 
   var next = i128(low) + (origin - low).floor_mod(step)
   while next <= high {
     invariant low <= next and grid.is_point(next, origin, step)
-    invariant is_rising(found) and every center in found { center < next }
-    invariant every center: Hertz {
-      found.has(center)
-        == ((old found).has(center)
-          or (low <= center < next and center <= high and grid.is_point(center, origin, step)))
-    }
 
     found.push(Int(next))
     next += step

@@ -23,7 +23,7 @@ fn time_table<n>() {
   centers: List<Hertz> = List.filled_by(1 << 16, _ => rng.below(top / 100_000) * 100_000)
   retunes = timing.inputs(centers)
   tables = timing.inputs([given])
-  bands = timing.inputs([top])
+  bands = timing.inputs<Hertz>([top])
   count = licenses.legal_centers(channel, rasters, 0, top).size
 
   report = timing.run((edit bench) => {

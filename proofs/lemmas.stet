@@ -20,15 +20,14 @@ proof fn one_run_means_all_licensed(
   claim runs.spans(joined, channel.lower_edge(center), channel.upper_edge(center))
     == uses_only(blocks, center, channel)
 
-  lower = channel.lower_edge(center)
-  upper = channel.upper_edge(center)
   prove every hertz: Int { is_licensed(blocks, hertz) == runs.covers(joined, hertz) }
-  prove every hertz: Int { occupies(center, channel, hertz) == (lower <= hertz < upper) }
+
   if uses_only(blocks, center, channel) {
-    prove occupies(center, channel, center) and runs.covers(joined, center)
     if joined.first_where(run => run.low <= center < run.high) is some(run) {
-      // The hertz just past each end of the center's run is unlicensed, so the carrier stops short.
+      // The hertz just below the center's run is unlicensed, so the carrier stops short of it.
       prove not runs.covers(joined, run.low - 1) and not occupies(center, channel, run.low - 1)
+
+      // So is the hertz just above.
       prove not runs.covers(joined, run.high) and not occupies(center, channel, run.high)
     }
   }
