@@ -9,9 +9,11 @@ part proofs/lemmas
 
 const table_size = 64
 
+spec fn share_hertz(a: Block, b: Block) -> Bool { max(a.low, b.low) < min(a.high, b.high) }
+
 spec fn has_shared_hertz(blocks: [Block]) -> Bool {
   any i, a in blocks {
-    any j, b in blocks { i != j and max(a.low, b.low) < min(a.high, b.high) }
+    any j, b in blocks { i != j and share_hertz(a, b) }
   }
 }
 
@@ -49,6 +51,15 @@ pub fn load_then_check(
 ) -> Answer {
   // A table that fits is only refused if some hertz is in two of its blocks.
   claim fails == (blocks.size > table_size or has_shared_hertz(blocks))
+
+  // The error sends the operator to the right place: the table's room, or else the first block
+  // that reuses a hertz.
+  claim (fails :too_many_blocks) == (blocks.size > table_size)
+  claim if fails :overlapping_block(index) {
+    index < blocks.size
+      and not has_shared_hertz(blocks[..index])
+      and any earlier in blocks[..index] { share_hertz(earlier, blocks[index]) }
+  }
 
   // Not one hertz of anyone else's spectrum is used, so no gap is ever bridged. And a carrier on
   // the raster that keeps to the operator's spectrum is never turned away.

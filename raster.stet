@@ -49,6 +49,8 @@ pub type Licenses<n> { slots: [Block; n], run_count: Size } where run_count <= n
 pub fn Licenses.load<n>(blocks: [Block]) -> Licenses<n> fails LoadError {
   claim never allocates
   claim fails == (blocks.size > n or runs.has_overlap(blocks))
+  claim (fails :too_many_blocks) == (blocks.size > n)
+  claim if fails :overlapping_block(index) { runs.is_first_overlap(blocks, index) }
   claim if succeeds {
     every hertz: Hertz {
       runs.covers(result.runs(), hertz) == runs.covers(blocks, hertz)

@@ -47,6 +47,22 @@ test "a table takes from none to as many blocks as it has room for" {
   expect Licenses<2>.load([block(0, 1), block(1, 2), block(2, 3)]) fails :too_many_blocks
 }
 
+test "a table that's too long is refused for that, even if it has an overlap" {
+  expect Licenses<2>.load([block(0, 5), block(0, 5), block(7, 9)]) fails :too_many_blocks
+}
+
+fn refusal_text(blocks: [Block]) -> Text {
+  _ = Licenses<3>.load(blocks) catch e { return "{e}" }
+  "loaded"
+}
+
+test "a refusal's text says what's wrong, and where" {
+  (a, b, c) = (block(0, 1), block(1, 2), block(2, 3))
+  expect refusal_text([a, b, c, block(3, 4)]) == "there are more blocks than the table has room for"
+  expect refusal_text([a, a, b]) == "the block at index 1 overlaps an earlier one"
+  expect refusal_text([a, b, a]) == "the block at index 2 overlaps an earlier one"
+}
+
 const any_center = Rasters { origin: 0, channel_step: 1, sync_step: 100 }
 
 // It reaches 12 Hz below its center, and 13 above.

@@ -18,6 +18,11 @@ pub spec fn has_overlap(blocks: [Block]) -> Bool {
   }
 }
 
+// Whether the block at `index` overlaps an earlier one, and is the first to do so.
+pub spec fn is_first_overlap(blocks: [Block], index: Size) -> Bool {
+  index < blocks.size and has_overlap(blocks[..index + 1]) and not has_overlap(blocks[..index])
+}
+
 // Whether the runs are in rising order, with a gap between each two.
 pub spec fn are_apart(runs: [Block]) -> Bool {
   every upper in 0..runs.size {
@@ -39,6 +44,8 @@ LoadError is Shown {
 // Writes the blocks' runs to the start of `runs`, and returns how many there are.
 pub fn join(blocks: [Block], edit runs: [Block]) -> Size fails LoadError {
   claim fails == (blocks.size > runs.size or has_overlap(blocks))
+  claim (fails :too_many_blocks) == (blocks.size > runs.size)
+  claim if fails :overlapping_block(index) { is_first_overlap(blocks, index) }
   claim if succeeds { result <= runs.size and are_apart(runs[..result]) }
   claim if succeeds {
     every hertz: Hertz { covers(runs[..result], hertz) == covers(blocks, hertz) }
