@@ -51,7 +51,7 @@ pub spec fn expected(licensed: [Block], channel: Channel, center: Hertz) -> Verd
   :accepted
 }
 
-spec fn spans_halves(licensed: [Block], low: Int, high: Int) -> Bool {
+pub spec fn spans_halves(licensed: [Block], low: Int, high: Int) -> Bool {
   any run in licensed { 2 * run.low <= low and high <= 2 * run.high }
 }
 

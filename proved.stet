@@ -1,8 +1,9 @@
 // The package's rules, stated about the blocks as the operator gave them. The claims don't use the
 // package's own runs, edges or spec functions, so a slip in those can't hide here. Users can't
 // import this file.
+import ./edges
 import ./grid
-import ./raster { Answer, Block, Channel, Hertz, Licenses, Rasters }
+import ./raster { Answer, Block, Channel, Edge, Hertz, Licenses, Rasters, Verdict }
 import ./runs
 
 part proofs/lemmas
@@ -22,17 +23,48 @@ spec fn is_licensed(blocks: [Block], hertz: Int) -> Bool {
   any block in blocks { block.low <= hertz and hertz + 1 <= block.high }
 }
 
-// Whether the carrier or its guards take any of the spectrum from `hertz` to `hertz + 1`. It's
-// doubled, so that half a bandwidth is exact.
+// Where a guard-widened edge is. It's doubled, so that half a bandwidth is exact.
+spec fn twice_edge(center: Hertz, channel: Channel, side: Edge) -> Int {
+  match side {
+    :lower => 2 * center - channel.bandwidth - 2 * channel.lower_guard
+    :upper => 2 * center + channel.bandwidth + 2 * channel.upper_guard
+  }
+}
+
+// Whether the carrier or its guards take any of the spectrum from `hertz` to `hertz + 1`.
 spec fn occupies(center: Hertz, channel: Channel, hertz: Int) -> Bool {
-  2 * (hertz + 1) > 2 * center - channel.bandwidth - 2 * channel.lower_guard
-    and 2 * hertz < 2 * center + channel.bandwidth + 2 * channel.upper_guard
+  2 * (hertz + 1) > twice_edge(center, channel, :lower)
+    and 2 * hertz < twice_edge(center, channel, :upper)
 }
 
 spec fn uses_only(blocks: [Block], center: Hertz, channel: Channel) -> Bool {
   every hertz: Int {
     if occupies(center, channel, hertz) { is_licensed(blocks, hertz) }
   }
+}
+
+spec fn is_edge_in_a_block(blocks: [Block], center: Hertz, channel: Channel, side: Edge) -> Bool {
+  any block in blocks {
+    2 * block.low <= twice_edge(center, channel, side) <= 2 * block.high
+  }
+}
+
+// Whether the carrier takes an unlicensed hertz on this side of its center.
+spec fn has_gap(blocks: [Block], center: Hertz, channel: Channel, side: Edge) -> Bool {
+  any hertz: Int {
+    occupies(center, channel, hertz)
+      and (hertz < center) == (side is :lower)
+      and not is_licensed(blocks, hertz)
+  }
+}
+
+// The first of README.md's rules for edges that a carrier breaks.
+spec fn edge_verdict(blocks: [Block], center: Hertz, channel: Channel) -> Verdict {
+  if not is_edge_in_a_block(blocks, center, channel, :lower) { return :unlicensed_edge(:lower) }
+  if not is_edge_in_a_block(blocks, center, channel, :upper) { return :unlicensed_edge(:upper) }
+  if has_gap(blocks, center, channel, :lower) { return :crosses_gap(:lower) }
+  if has_gap(blocks, center, channel, :upper) { return :crosses_gap(:upper) }
+  :accepted
 }
 
 // A whole number of any size or sign.
@@ -69,6 +101,16 @@ pub fn load_then_check(
         and uses_only(blocks, center, channel))
   }
 
+  // A rejection names the first rule that failed, and the edge that failed it.
+  claim if succeeds {
+    result.verdict
+      == if is_whole_steps(center, rasters.origin, rasters.channel_step) {
+        edge_verdict(blocks, center, channel)
+      } else {
+        :off_raster
+      }
+  }
+
   // Some sync point is exactly this far away, and none is nearer.
   claim if succeeds {
     is_whole_steps(center - result.sync_offset, rasters.origin, rasters.sync_step)
@@ -85,5 +127,12 @@ pub fn load_then_check(
   var answer = Answer {}
   licenses.check(center, channel, rasters, edit answer)
   proof one_run_means_all_licensed(licenses.runs(), blocks, center, channel)
+  proof runs_give_the_blocks_verdict(licenses.runs(), blocks, center, channel)
   answer
+}
+
+// The frequency that's reported for an edge is exact, or else half a hertz further out.
+pub proof fn edges_round_outward(center: Hertz, channel: Channel) {
+  claim 0 <= twice_edge(center, channel, :lower) - 2 * channel.edge(:lower, center) <= 1
+  claim 0 <= 2 * channel.edge(:upper, center) - twice_edge(center, channel, :upper) <= 1
 }
