@@ -131,6 +131,43 @@ pub fn load_then_check(
   answer
 }
 
+// Loads a table and lists a band, as a planning tool does.
+pub fn load_then_list(
+  blocks: [Block],
+  channel: Channel,
+  rasters: Rasters,
+  from: Hertz,
+  to: Hertz,
+) -> List<Hertz> {
+  claim fails == (blocks.size > table_size or has_shared_hertz(blocks))
+
+  // These are the terms on which `load_then_check` accepts. So a planner is never offered a center
+  // that the radio would refuse, and never misses one.
+  claim if succeeds {
+    every center: Hertz {
+      result.has(center)
+        == (from <= center <= to
+          and is_whole_steps(center, rasters.origin, rasters.channel_step)
+          and uses_only(blocks, center, channel))
+    }
+  }
+
+  // The list rises, so nothing is in it twice.
+  claim if succeeds {
+    every at in 1..result.size { result[at - 1] < result[at] }
+  }
+
+  licenses = Licenses<table_size>.load(blocks)
+  prove every center: Hertz {
+    runs.spans(licenses.runs(), channel.lower_edge(center), channel.upper_edge(center))
+      == uses_only(blocks, center, channel)
+  } by {
+    one_run_means_all_licensed(licenses.runs(), blocks, center, channel)
+  }
+
+  licenses.legal_centers(channel, rasters, from, to)
+}
+
 // The frequency that's reported for an edge is exact, or else half a hertz further out.
 pub proof fn edges_round_outward(center: Hertz, channel: Channel) {
   claim 0 <= twice_edge(center, channel, :lower) - 2 * channel.edge(:lower, center) <= 1
