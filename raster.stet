@@ -48,6 +48,7 @@ pub type Licenses<n> { slots: [Block; n], run_count: Size } where run_count <= n
 // Builds the table from blocks in any order, and joins those that touch.
 pub fn Licenses.load<n>(blocks: [Block]) -> Licenses<n> fails LoadError {
   claim never allocates
+  claim never frees
   claim fails == (blocks.size > n or runs.has_overlap(blocks))
   claim (fails :too_many_blocks) == (blocks.size > n)
   claim if fails :overlapping_block(index) { runs.is_first_overlap(blocks, index) }
@@ -104,9 +105,30 @@ pub fn Licenses.check<n>(
   claim grid.is_distance_to_nearest(answer.sync_offset, center, rasters.origin, rasters.sync_step)
   claim 2 * answer.sync_offset <= rasters.sync_step
 
-  answer = Answer {
+  answer = decide(@runs(), center, channel, rasters)
+}
+
+// All the work of a check. It takes a slice, so that its claims are proved for a table of any size.
+fn decide(licensed: [Block], center: Hertz, channel: Channel, rasters: Rasters) -> Answer {
+  proved require runs.are_apart(licensed)
+  claim never allocates
+  claim never frees
+  claim never panics
+  claim terminates
+  claim (result.verdict is :accepted) == is_legal(center, channel, rasters, licensed)
+  claim result.verdict
+    == if grid.is_point(center, rasters.origin, rasters.channel_step) {
+      edges.expected(licensed, channel, center)
+    } else {
+      :off_raster
+    }
+
+  claim grid.is_distance_to_nearest(result.sync_offset, center, rasters.origin, rasters.sync_step)
+  claim 2 * result.sync_offset <= rasters.sync_step
+
+  Answer {
     verdict: if rasters.has_center(center) {
-      edges.judge(@runs(), channel, center)
+      edges.judge(licensed, channel, center)
     } else {
       :off_raster
     },

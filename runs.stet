@@ -43,6 +43,8 @@ LoadError is Shown {
 
 // Writes the blocks' runs to the start of `runs`, and returns how many there are.
 pub fn join(blocks: [Block], edit runs: [Block]) -> Size fails LoadError {
+  claim never allocates
+  claim never frees
   claim fails == (blocks.size > runs.size or has_overlap(blocks))
   claim (fails :too_many_blocks) == (blocks.size > runs.size)
   claim if fails :overlapping_block(index) { is_first_overlap(blocks, index) }
