@@ -8,8 +8,6 @@ import ./runs
 
 part proofs/lemmas
 
-const table_size = 64
-
 spec fn share_hertz(a: Block, b: Block) -> Bool { max(a.low, b.low) < min(a.high, b.high) }
 
 spec fn has_shared_hertz(blocks: [Block]) -> Bool {
@@ -75,18 +73,18 @@ spec fn is_whole_steps(frequency: Int, origin: Int, step: Int) -> Bool {
 }
 
 // Loads a table and checks one carrier, as a radio does.
-pub fn load_then_check(
+fn load_then_check<n>(
   blocks: [Block],
   center: Hertz,
   channel: Channel,
   rasters: Rasters,
 ) -> Answer {
   // A table that fits is only refused if some hertz is in two of its blocks.
-  claim fails == (blocks.size > table_size or has_shared_hertz(blocks))
+  claim fails == (blocks.size > n or has_shared_hertz(blocks))
 
   // The error sends the operator to the right place: the table's room, or else the first block
   // that reuses a hertz.
-  claim (fails :too_many_blocks) == (blocks.size > table_size)
+  claim (fails :too_many_blocks) == (blocks.size > n)
   claim if fails :overlapping_block(index) {
     index < blocks.size
       and not has_shared_hertz(blocks[..index])
@@ -123,7 +121,7 @@ pub fn load_then_check(
     }
   }
 
-  licenses = Licenses<table_size>.load(blocks)
+  licenses = Licenses<n>.load(blocks)
   var answer = Answer {}
   licenses.check(center, channel, rasters, edit answer)
   proof one_run_means_all_licensed(licenses.runs(), blocks, center, channel)
@@ -132,14 +130,14 @@ pub fn load_then_check(
 }
 
 // Loads a table and lists a band, as a planning tool does.
-pub fn load_then_list(
+fn load_then_list<n>(
   blocks: [Block],
   channel: Channel,
   rasters: Rasters,
   from: Hertz,
   to: Hertz,
 ) -> List<Hertz> {
-  claim fails == (blocks.size > table_size or has_shared_hertz(blocks))
+  claim fails == (blocks.size > n or has_shared_hertz(blocks))
 
   // These are the terms on which `load_then_check` accepts. So a planner is never offered a center
   // that the radio would refuse, and never misses one.
@@ -157,7 +155,7 @@ pub fn load_then_list(
     every at in 1..result.size { result[at - 1] < result[at] }
   }
 
-  licenses = Licenses<table_size>.load(blocks)
+  licenses = Licenses<n>.load(blocks)
   prove every center: Hertz {
     runs.spans(licenses.runs(), channel.lower_edge(center), channel.upper_edge(center))
       == uses_only(blocks, center, channel)
@@ -166,6 +164,36 @@ pub fn load_then_list(
   }
 
   licenses.legal_centers(channel, rasters, from, to)
+}
+
+// A generic function is only proved at the sizes that it's called with, so this calls the two
+// above, and through them each method of `Licenses`, at the sizes that a radio is likely to have.
+// It never runs. For the other sizes, see test/sizes.sh.
+pub fn at_likely_sizes(blocks: [Block], center: Hertz, channel: Channel, rasters: Rasters) {
+  at_sizes_up_to<64>(blocks, center, channel, rasters)
+  at_powers_of_two_up_to<65_536>(blocks, center, channel, rasters)
+}
+
+pub fn at_sizes_up_to<n>(blocks: [Block], center: Hertz, channel: Channel, rasters: Rasters) {
+  at_size<n>(blocks, center, channel, rasters)
+  if n > 0 { at_sizes_up_to<n - 1>(blocks, center, channel, rasters) }
+}
+
+pub fn at_powers_of_two_up_to<n>(
+  blocks: [Block],
+  center: Hertz,
+  channel: Channel,
+  rasters: Rasters,
+) {
+  at_size<n>(blocks, center, channel, rasters)
+  if n > 1 {
+    at_powers_of_two_up_to<n / 2>(blocks, center, channel, rasters)
+  }
+}
+
+pub fn at_size<n>(blocks: [Block], center: Hertz, channel: Channel, rasters: Rasters) {
+  _ = load_then_check<n>(blocks, center, channel, rasters) catch _ {}
+  _ = load_then_list<n>(blocks, channel, rasters, 0, center) catch _ {}
 }
 
 // The frequency that's reported for an edge is exact, or else half a hertz further out.
