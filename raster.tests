@@ -1,6 +1,14 @@
 const top = Int.max_value()
 const rasters = Rasters { origin: 1005, channel_step: 10, sync_step: 100 }
 
+// test/misuse.sh shows the panic that a caller gets without these tests.
+test "a number from outside can be tested before it's used" {
+  expect Hertz.of(each(-1, Int.min_value())) is none
+  expect Width.of(each(0, -1, Int.min_value())) is none
+  expect Hertz.of(0) == 0 and Hertz.of(top) == top
+  expect Width.of(1) == 1 and Width.of(top) == top
+}
+
 test "the channel raster runs both ways from its origin" {
   expect rasters.has_center(each(5, 995, 1005, 1015))
   expect not rasters.has_center(each(0, 1000, 1004, 1006, 1010))
