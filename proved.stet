@@ -1,6 +1,9 @@
 // The package's rules, stated about the blocks as the operator gave them. The claims don't use the
 // package's own runs, edges or spec functions, so a slip in those can't hide here. Users can't
 // import this file.
+
+must be proved  // raster.stet's line doesn't reach this file.
+
 import ./edges
 import ./grid
 import ./raster { Answer, Block, Channel, Edge, Hertz, Licenses, Rasters, Verdict }
