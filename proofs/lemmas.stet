@@ -47,23 +47,14 @@ proof fn runs_give_the_blocks_verdict(
   lower = twice_edge(center, channel, :lower)
   upper = twice_edge(center, channel, :upper)
   prove every hertz: Int { is_licensed(blocks, hertz) == runs.covers(joined, hertz) }
+
+  // The lower edge is in a run exactly when it's in a block.
   point_is_in_both(joined, blocks, lower)
   point_is_in_both(blocks, joined, lower)
+
+  // So is the upper edge.
   point_is_in_both(joined, blocks, upper)
   point_is_in_both(blocks, joined, upper)
-  one_run_means_no_gap(joined, lower, 2 * center)
-  one_run_means_no_gap(joined, 2 * center, upper)
-  prove edges.spans_halves(joined, lower, lower)
-    == is_edge_in_a_block(blocks, center, channel, :lower)
-  prove edges.spans_halves(joined, upper, upper)
-    == is_edge_in_a_block(blocks, center, channel, :upper)
-  prove if edges.spans_halves(joined, lower, lower) {
-    edges.spans_halves(joined, lower, 2 * center) != has_gap(blocks, center, channel, :lower)
-  }
-
-  prove if edges.spans_halves(joined, upper, upper) {
-    edges.spans_halves(joined, 2 * center, upper) != has_gap(blocks, center, channel, :upper)
-  }
 }
 
 // If two lists cover the same spectrum, a point that's in one is in the other. It's in half hertz.
@@ -75,19 +66,5 @@ proof fn point_is_in_both(these: [Block], those: [Block], point: Int) {
     // The point is in this hertz of the block, or at one end of it.
     hertz = min(point / 2, block.high - 1)
     prove runs.covers(these, hertz) and runs.covers(those, hertz)
-  }
-}
-
-// A stretch is in one run exactly when each hertz of it is in some run. Its ends are in half hertz.
-proof fn one_run_means_no_gap(joined: [Block], low: Int, high: Int) {
-  require runs.are_apart(joined) and low < high
-  claim if edges.spans_halves(joined, low, low) or edges.spans_halves(joined, high, high) {
-    edges.spans_halves(joined, low, high) == every hertz: Int {
-      if low < 2 * (hertz + 1) and 2 * hertz < high { runs.covers(joined, hertz) }
-    }
-  }
-
-  if joined.first_where(run => 2 * run.low <= high and low <= 2 * run.high) is some(run) {
-    prove not runs.covers(joined, run.low - 1) and not runs.covers(joined, run.high)
   }
 }
