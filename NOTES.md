@@ -21,4 +21,5 @@
 - If gaps cut both edges off from the center, the lower edge is named.
 - A band limits the centers and not the edges, and includes both of its ends. One whose ends are backward is empty.
 - A table's room counts the blocks as they're given, before any are joined.
+- An overlap's index counts from 0, in the order that the blocks were given.
 - An `Answer` that no check has written says `:unchecked`.

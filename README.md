@@ -48,17 +48,44 @@ A check writes the sync offset, and one of these verdicts. The rules are tried f
 demo/main.stet shows each verdict. Build it with `stet build demo/main.stet -o tmp/demo`, and run `tmp/demo`.
 
 ## What's proved
-- A carrier is accepted exactly when its center is a whole number of steps from the origin, and every hertz of it and its guards is in one of the blocks that were loaded. So a gap of even one hertz is never bridged, and a legal carrier is never turned away.
-- A rejection names the first rule that failed, and the edge, as in the table above.
-- The sync offset is the distance to the nearest sync point, and is at most half a sync step.
-- A check never allocates, frees or panics, and always ends. Loading never allocates.
-- Loading fails exactly when there are too many blocks or two of them overlap.
-- A band's list has exactly the centers in it that a check accepts, in rising order with no repeats.
+proved.stet states the rules from loading through to the answer, about the blocks as they were given. The claims about the heap, panics and ending are in raster.stet.
 
-The functions that join blocks, judge edges and list centers are proved for any number of blocks. `Licenses<n>` only passes its array to them, and its methods are proved at sample sizes: `load` and `check` at 64, and `legal_centers` at 1, 3 and 16. proved.stet states the main rules from loading through to the answer.
+- A carrier is accepted exactly when its center is a whole number of steps from the origin, and every hertz of it and its guards is in one of the blocks that were loaded. So a gap of even one hertz is never bridged, and a legal carrier is never turned away.
+- A rejection names the first rule that failed, and the edge, as in the table above. `channel.edge` gives that edge's frequency, rounded outward to a whole hertz.
+- The sync offset is the distance to the nearest sync point, and is at most half a sync step.
+- A band's list has exactly the centers in it that a check accepts, in rising order with no repeats.
+- Loading fails exactly when there are too many blocks or two of them overlap. The error is `:too_many_blocks` whenever there are too many, and otherwise has the index of the first block that overlaps an earlier one.
+- Checking and loading never allocate or free.
+- Checking, loading and listing never panic, and always end.
+
+### Where the proofs stop
+- **Table sizes.** The functions that join blocks, decide a retune and list centers are proved for any number of blocks. But Stet proves the methods of `Licenses<n>`, and so the list above, one size at a time. That's done for **n from 0 to 64, and each power of two up to 65,536.** At other sizes it rests on each method only passing its table to those functions, which test/sizes.sh checks by reading the source.
+- **Memory.** The proofs assume that it doesn't run out, as it could when a huge band is listed. They also assume the claims of Stet's standard library.
+- **Your build.** The claims about the heap are checked on this package's own native build. To have them checked on yours, and the rules proved at your own size, repeat the claims that you rely on and run `stet prove`:
+
+```stet
+pub fn retune(
+  licenses: Licenses<100>,
+  center: raster.Hertz,
+  channel: Channel,
+  rasters: Rasters,
+  edit answer: Answer,
+) {
+  claim never allocates
+  claim never frees
+  claim (answer.verdict is :accepted) == raster.is_legal(center, channel, rasters, licenses.runs())
+
+  licenses.check(center, channel, rasters, edit answer)
+}
+```
+
+## What's checked at run time
+A negative frequency or guard, a bandwidth or step of zero, and an empty or backward block panic in the caller's code, before the package sees them. test/misuse.sh tries each, and the nearest value that's allowed.
 
 ## What's only tested
-Which error a refused table gives, and the index in it. The tests also compare checks and lists with a slow model, and try the largest numbers and a table of 4,096 blocks.
+The text of a load error, and that a new `Answer` says `:unchecked`. The tests also compare checks and lists with a slow model, try the largest numbers and a table of 4,096 blocks, and run this page's examples from another project (test/readme.sh).
+
+To check a change, run `stet prove --thorough` and then `stet test --thorough --scripts`. It takes both, since only a release enforces the `must` lines, and test/release.sh runs one. Those lines rule out a claim that's merely tested, and any panic or endless loop in loading or listing.
 
 ## Speed
 A check is two divisions and at most two binary searches. Loading is quadratic at worst, and a list takes 8 bytes for each center, so list a huge band in parts. These times are from a shared Xeon server, by bench/main.stet, which builds as the demo does.

@@ -1,0 +1,20 @@
+#!/bin/sh
+# Proves and runs README.md's examples, in a project that imports the package as a user's does.
+set -eu
+
+package=$PWD
+project=$(mktemp -d)
+trap 'rm -rf "$project"' EXIT
+cd "$project"
+mkdir src
+cp "$package/package.stet" .
+stet add "$package" radio/raster
+
+awk '/^```/ { inside = /stet/; if (!inside) print ""; next } inside' "$package/README.md" > src/main.stet
+stet prove
+stet run src/main.stet > printed
+
+diff - printed <<'EXPECTED'
+480000 Hz from a sync point
+[3415000000, 3420000000, 3425000000]
+EXPECTED
