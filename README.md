@@ -48,7 +48,7 @@ A check writes the sync offset, and one of these verdicts. The rules are tried f
 demo/main.stet shows each verdict. Build it with `stet build demo/main.stet -o tmp/demo`, and run `tmp/demo`.
 
 ## What's proved
-proved.stet states the rules from loading through to the answer, about the blocks as they were given. The claims about the heap, panics and ending are in raster.stet.
+proved.stet states the rules from loading through to the answer, about the blocks as they were given. The claims about the heap are in raster.stet.
 
 - A carrier is accepted exactly when its center is a whole number of steps from the origin, and every hertz of it and its guards is in one of the blocks that were loaded. So a gap of even one hertz is never bridged, and a legal carrier is never turned away.
 - A rejection names the first rule that failed, and the edge, as in the table above. `channel.edge` gives that edge's frequency, rounded outward to a whole hertz.
@@ -85,7 +85,7 @@ A negative frequency or guard, a bandwidth or step of zero, and an empty or back
 ## What's only tested
 The text of a load error, and that a new `Answer` says `:unchecked`. The tests also compare checks and lists with a slow model, try the largest numbers and a table of 4,096 blocks, and run this page's examples from another project (test/readme.sh).
 
-To check a change, run `stet prove --thorough` and then `stet test --thorough --scripts`. It takes both, since only a release enforces the `must` lines, and test/release.sh runs one. Those lines rule out a claim that's merely tested, and any panic or endless loop in loading or listing.
+To check a change, run `stet prove --thorough` and then `stet test --thorough --scripts`. It takes both, since only a release enforces the `must` lines, and test/release.sh runs one. Those lines rule out a claim that's merely tested, and a panic or an endless loop anywhere in the package.
 
 ## Speed
 A check is two divisions and at most two binary searches. Loading is quadratic at worst, and a list takes 8 bytes for each center, so list a huge band in parts. These times are from a shared Xeon server, by bench/main.stet, which builds as the demo does.

@@ -82,6 +82,9 @@ fn load_then_check<n>(
   channel: Channel,
   rasters: Rasters,
 ) -> Answer {
+  claim never panics
+  claim terminates
+
   // A table that fits is only refused if some hertz is in two of its blocks.
   claim fails == (blocks.size > n or has_shared_hertz(blocks))
 
@@ -124,6 +127,8 @@ fn load_then_check<n>(
     }
   }
 
+  claim if succeeds { 2 * result.sync_offset <= rasters.sync_step }
+
   licenses = Licenses<n>.load(blocks)
   var answer = Answer {}
   licenses.check(center, channel, rasters, edit answer)
@@ -140,6 +145,8 @@ fn load_then_list<n>(
   from: Hertz,
   to: Hertz,
 ) -> List<Hertz> {
+  claim never panics
+  claim terminates
   claim fails == (blocks.size > n or has_shared_hertz(blocks))
 
   // These are the terms on which `load_then_check` accepts. So a planner is never offered a center
