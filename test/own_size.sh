@@ -1,7 +1,7 @@
 #!/bin/sh
 # README.md shows a caller how to get a proof at a table size that proved.stet doesn't list. This
-# plants a bug at that size in a copy of the package, and expects the caller's proof to find it.
-# test/readme.sh shows that the same proof passes without one.
+# plants bugs at that size in copies of the package, and expects the caller's proof to find each.
+# test/readme.sh shows that the same proof passes without them.
 set -eu
 
 package=$PWD
@@ -33,8 +33,23 @@ expect_found() {
 
 # Each takes a statement, and gives the sed command that runs it when the table has room for 100.
 in_load() { printf '/^  run_count = runs.join(/a\\\n  if n == 100 { %s }\n' "$1"; }
+in_check() { printf '/^  answer = decide(/a\\\n  if n == 100 { %s }\n' "$1"; }
 
-expect_found "licenses everything below the first run" 'This is for `Licenses.load<100>`' \
+load_unproved='This is for `Licenses.load<100>`'
+check_unproved='This is for `Licenses.check<100>`'
+
+# A verdict can be wrong in either direction, by the fault of either call.
+expect_found "licenses everything below the first run" "$load_unproved" \
   "$(in_load 'if run_count > 0 { slots[0].low = 0 }')"
+expect_found "loses every block" "$load_unproved" \
+  "$(in_load 'return Licenses { slots, run_count: 0 }')"
+expect_found "accepts every carrier" "$check_unproved" "$(in_check 'answer.verdict = :accepted')"
+expect_found "rejects every carrier" "$check_unproved" "$(in_check 'answer.verdict = :off_raster')"
+
+# And either call can use the heap.
+expect_found "allocates in a load" may-allocate \
+  "$(in_load '_ = runs.join(copy blocks, edit slots)')"
+expect_found "allocates in a check" may-allocate \
+  "$(in_check 'answer = decide(copy @runs(), center, channel, rasters)')"
 
 exit $missed
