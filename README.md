@@ -59,11 +59,19 @@ proved.stet states the rules from loading through to the answer, about the block
 - Checking, loading and listing never panic, and always end.
 
 ### Where the proofs stop
-- **Table sizes.** The functions that join blocks, decide a retune and list centers are proved for any number of blocks. But Stet proves the methods of `Licenses<n>`, and so the list above, one size at a time. That's done for **n from 0 to 64, and each power of two up to 65,536.** At other sizes it rests on each method only passing its table to those functions, which test/sizes.sh checks by reading the source.
+- **Table sizes.** The functions that join blocks, decide a retune and list centers are proved for any number of blocks. But Stet proves the methods of `Licenses<n>`, and so the list above, one size at a time. That's done for **n from 0 to 64, and each power of two up to 65,536.** At other sizes it rests on each method only passing its table to those functions, which test/sizes.sh checks by reading the source. To prove the whole list at another size, add a call such as `at_size<100>(…)` to `at_likely_sizes` in proved.stet, and run `stet prove` in this folder.
 - **Memory.** The proofs assume that it doesn't run out, as it could when a huge band is listed. They also assume the claims of Stet's standard library.
-- **Your build.** The claims about the heap are checked on this package's own native build. To have them checked on yours, and the rules proved at your own size, repeat the claims that you rely on and run `stet prove`:
+- **Your build.** The claims about the heap are checked on this package's own native build. To have them checked on yours, load and check through two functions like these, and run `stet prove`. That also proves, at your own size, which carriers a loaded table accepts. It takes both functions, since one ties the table to your blocks, and the other ties the verdict to the table.
 
 ```stet
+pub fn load(blocks: [Block]) -> Licenses<100> {
+  claim never allocates
+  claim never frees
+  claim if succeeds { raster.is_same_spectrum(result.runs(), blocks) }
+
+  Licenses<100>.load(blocks)
+}
+
 pub fn retune(
   licenses: Licenses<100>,
   center: raster.Hertz,
@@ -83,7 +91,7 @@ pub fn retune(
 A negative frequency or guard, a bandwidth or step of zero, and an empty or backward block panic in the caller's code, before the package sees them. test/misuse.sh tries each, and the nearest value that's allowed.
 
 ## What's only tested
-The text of a load error, and that a new `Answer` says `:unchecked`. The tests also compare checks and lists with a slow model, try the largest numbers and a table of 4,096 blocks, and run this page's examples from another project (test/readme.sh).
+The text of a load error, and that a new `Answer` says `:unchecked`. The tests also compare checks and lists with a slow model, try the largest numbers and a table of 4,096 blocks, and run this page's examples from another project (test/readme.sh). test/own_size.sh plants bugs at size 100, and expects the proof of `load` and `retune` above to find them.
 
 To check a change, run `stet prove --thorough` and then `stet test --thorough --scripts`. It takes both, since only a release enforces the `must` lines, and test/release.sh runs one. Those lines rule out a claim that's merely tested, and a panic or an endless loop anywhere in the package.
 

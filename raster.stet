@@ -45,6 +45,11 @@ pub type LoadError = runs.LoadError
 pub type Licenses<n> { slots: [Block; n], run_count: Size } where run_count <= n
   claim runs.are_apart(@runs())
 
+// Whether each hertz is in both lists or in neither.
+pub spec fn is_same_spectrum(these: [Block], those: [Block]) -> Bool {
+  every hertz: Hertz { runs.covers(these, hertz) == runs.covers(those, hertz) }
+}
+
 // Builds the table from blocks in any order, and joins those that touch.
 pub fn Licenses.load<n>(blocks: [Block]) -> Licenses<n> fails LoadError {
   claim never allocates
@@ -52,11 +57,7 @@ pub fn Licenses.load<n>(blocks: [Block]) -> Licenses<n> fails LoadError {
   claim fails == (blocks.size > n or runs.has_overlap(blocks))
   claim (fails :too_many_blocks) == (blocks.size > n)
   claim if fails :overlapping_block(index) { runs.is_first_overlap(blocks, index) }
-  claim if succeeds {
-    every hertz: Hertz {
-      runs.covers(result.runs(), hertz) == runs.covers(blocks, hertz)
-    }
-  }
+  claim if succeeds { is_same_spectrum(result.runs(), blocks) }
 
   var slots = [Block { low: 0, high: 1 }; n]  // Nothing reads the slots that are left over.
   run_count = runs.join(blocks, edit slots)
