@@ -1,7 +1,7 @@
 # Notes
 
 ## Open questions about the spec
-1. **Where does the sync raster start?** The spec gives it a step but no origin. It starts at the channel raster's origin, which is the only origin that a call gets, and the sync signal is taken to be at the carrier's center. If sync points should count from 0 Hz or from an origin of their own, the offsets will differ, but no verdict will.
+1. **Where does the sync raster start?** The spec gives it a step but no origin. It starts at the channel raster's origin, which is the only origin that a call gets, and the sync signal is taken to be at the carrier's center. If sync points should count from 0 Hz or from an origin of their own, the offsets will differ, but no verdict will. For example, README.md's carrier at 3420 MHz is 480 kHz from a sync point with the origin at 3000 MHz, and 280 kHz with it at 3005 MHz, though those are the same channel raster. Counted from 0 Hz, it's right on one.
 2. **Can the sync offset reject a carrier?** The spec's first line has a carrier "fit" a sync-raster offset, but no tolerance is given. So the offset is reported on every call, and never rejects.
 3. **May licensed blocks overlap?** The spec only speaks of blocks that touch or are apart. An overlap or a repeat is likely to be a typo in a license, and joining such blocks could put a carrier on someone else's spectrum, so the table is refused.
 

@@ -60,7 +60,7 @@ proved.stet states the rules from loading through to the answer, about the block
 
 ### Where the proofs stop
 - **Table sizes.** The functions that join blocks, decide a retune and list centers are proved for any number of blocks. But Stet proves the methods of `Licenses<n>`, and so the list above, one size at a time. That's done for **n from 0 to 64, and each power of two up to 65,536.** At other sizes it rests on each method only passing its table to those functions, which test/sizes.sh checks by reading the source. To prove the whole list at another size, add a call such as `at_size<100>(…)` to `at_likely_sizes` in proved.stet, and run `stet prove` in this folder.
-- **Memory.** The proofs assume that it doesn't run out, as it could when a huge band is listed. They also assume the claims of Stet's standard library.
+- **Memory.** The proofs assume that it doesn't run out, as it could when a huge band is listed. That includes the stack: a table takes 16 bytes for each block that it has room for, and loading may need that much stack, even if you keep the table elsewhere. The proofs also assume the claims of Stet's standard library.
 - **Your build.** The claims about the heap are checked on this package's own native build. To have them checked on yours, load and check through two functions like these, and run `stet prove`. That also proves, at your own size, which carriers a loaded table accepts. It takes both functions, since one ties the table to your blocks, and the other ties the verdict to the table.
 
 ```stet
@@ -96,7 +96,7 @@ The text of a load error, and that a new `Answer` says `:unchecked`. The tests a
 To check a change, run `stet prove --thorough` and then `stet test --thorough --scripts`. It takes both, since only a release enforces the `must` lines, and test/release.sh runs one. Those lines rule out a claim that's merely tested, and a panic or an endless loop anywhere in the package.
 
 ## Speed
-A check is two divisions and at most two binary searches. Loading is quadratic at worst, and a list takes 8 bytes for each center, so list a huge band in parts. These times are from a shared Xeon server, by bench/main.stet, which builds as the demo does.
+A check is two divisions and at most two binary searches. Loading is quadratic at worst, and a list takes 8 bytes for each center, so list a huge band in parts. A band includes both of its ends, so start each part one hertz above the end of the last. These times are from a shared Xeon server, by bench/main.stet, which builds as the demo does.
 
 | Blocks | A check, at a random center | Loading, in the worst order | Listing, for each center |
 |-|-|-|-|
