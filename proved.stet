@@ -75,6 +75,14 @@ spec fn is_whole_steps(frequency: Int, origin: Int, step: Int) -> Bool {
   any steps: Steps { frequency == origin + steps.count * step }
 }
 
+// A sync origin that's given counts alone, and the channel raster's origin has no part.
+spec fn is_sync_point(frequency: Int, rasters: Rasters) -> Bool {
+  match rasters.sync_origin {
+    some(given) => is_whole_steps(frequency, given, rasters.sync_step)
+    none => is_whole_steps(frequency, rasters.origin, rasters.sync_step)
+  }
+}
+
 // Loads a table and checks one carrier, as a radio does.
 fn load_then_check<n>(
   blocks: [Block],
@@ -117,13 +125,13 @@ fn load_then_check<n>(
 
   // Some sync point is exactly this far away, and none is nearer.
   claim if succeeds {
-    is_whole_steps(center - result.sync_offset, rasters.origin, rasters.sync_step)
-      or is_whole_steps(center + result.sync_offset, rasters.origin, rasters.sync_step)
+    is_sync_point(center - result.sync_offset, rasters)
+      or is_sync_point(center + result.sync_offset, rasters)
   }
 
   claim if succeeds {
     every nearer in center - result.sync_offset + 1..center + result.sync_offset {
-      not is_whole_steps(nearer, rasters.origin, rasters.sync_step)
+      not is_sync_point(nearer, rasters)
     }
   }
 

@@ -17,8 +17,14 @@ pub type Hertz = grid.Hertz
 // A bandwidth or a raster's step, which can't be zero.
 pub type Width = grid.Width
 
-// Both rasters have a point at `origin`, and run in both directions from it.
-pub data Rasters { origin: Hertz, channel_step: Width, sync_step: Width }
+// The channel raster has a point at `origin`. The sync raster has one at `sync_origin`, or at
+// `origin` if that's left out. Each runs in both directions from its point.
+pub data Rasters {
+  origin: Hertz,
+  channel_step: Width,
+  sync_step: Width,
+  sync_origin: Hertz? = none,
+}
 
 // Whether a center is a whole number of channel steps from the origin.
 pub fn Rasters.has_center(self, center: Hertz) -> Bool {
@@ -29,10 +35,10 @@ pub fn Rasters.has_center(self, center: Hertz) -> Bool {
 
 // The distance from a center to the nearest sync point.
 pub fn Rasters.sync_offset(self, center: Hertz) -> Hertz {
-  claim grid.is_distance_to_nearest(result, center, @origin, @sync_step)
+  claim grid.is_distance_to_nearest(result, center, @sync_origin else @origin, @sync_step)
   claim 2 * result <= @sync_step
 
-  grid.distance_to_nearest(center, @origin, @sync_step)
+  grid.distance_to_nearest(center, @sync_origin else @origin, @sync_step)
 }
 
 // The spectrum from `low` to `high`. Two blocks touch if one's `high` is the other's `low`.
@@ -103,7 +109,12 @@ pub fn Licenses.check<n>(
       :off_raster
     }
 
-  claim grid.is_distance_to_nearest(answer.sync_offset, center, rasters.origin, rasters.sync_step)
+  claim grid.is_distance_to_nearest(
+    answer.sync_offset,
+    center,
+    rasters.sync_origin else rasters.origin,
+    rasters.sync_step,
+  )
   claim 2 * answer.sync_offset <= rasters.sync_step
 
   answer = decide(@runs(), center, channel, rasters)
@@ -124,7 +135,12 @@ fn decide(licensed: [Block], center: Hertz, channel: Channel, rasters: Rasters) 
       :off_raster
     }
 
-  claim grid.is_distance_to_nearest(result.sync_offset, center, rasters.origin, rasters.sync_step)
+  claim grid.is_distance_to_nearest(
+    result.sync_offset,
+    center,
+    rasters.sync_origin else rasters.origin,
+    rasters.sync_step,
+  )
   claim 2 * result.sync_offset <= rasters.sync_step
 
   Answer {

@@ -34,6 +34,7 @@ fn main() {
     origin: number("origin", 50),
     channel_step: number("channel_step", 10),
     sync_step: number("sync_step", 100),
+    sync_origin: number("sync_origin", 30),
   }
 
   licenses = Licenses<1>.load([block])
@@ -62,7 +63,9 @@ expect_limit() {
   done
 }
 
-for name in low lower_guard upper_guard origin center from to; do expect_limit $name 0 -1; done
+for name in low lower_guard upper_guard origin sync_origin center from to; do
+  expect_limit $name 0 -1
+done
 for name in bandwidth channel_step sync_step; do expect_limit $name 1 0 -1; done
 
 # An empty block, and a backward one.

@@ -9,7 +9,14 @@ type Spot = Int where 0 <= it <= 60
 
 // A block that starts `gap` hertz after the one before it, and is loaded in order of `rank`.
 data Piece { gap: Small, width: Step, rank: u8 }
-data Setup { bandwidth: Step, guards: (Small, Small), origin: Spot, steps: (Small, Step) }
+
+data Setup {
+  bandwidth: Step,
+  guards: (Small, Small),
+  origin: Spot,
+  sync_origin: Spot?,
+  steps: (Small, Step),
+}
 
 fn lay_out(pieces: [Piece]) -> List<Block> {
   var ranked = List<(u8, Block)>(), high: Hertz = 0
@@ -68,12 +75,14 @@ test "checks and lists agree with the model" (
     origin: setup.origin,
     channel_step: setup.steps.0 + 1,
     sync_step: setup.steps.1,
+    sync_origin: setup.sync_origin,
   }
 
+  sync_origin = setup.sync_origin else setup.origin
   var answer = Answer {}, legal = List<Hertz>()
   for center in 0..80 {
     verdict = model_verdict(blocks, center, channel, rasters)
-    sync_offset = distance_to_point(center, rasters.origin, rasters.sync_step)
+    sync_offset = distance_to_point(center, sync_origin, rasters.sync_step)
     licenses.check(center, channel, rasters, edit answer)
     expect answer == Answer { verdict, sync_offset }
     if verdict is :accepted and from <= center <= to { legal.push(center) }
