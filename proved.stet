@@ -184,7 +184,28 @@ fn load_then_list<n>(
   licenses.legal_centers(channel, rasters, from, to)
 }
 
-// A generic function is only proved at the sizes that it's called with, so this calls the two
+// Giving a sync origin, moving it or taking it away changes no verdict and no planner's list.
+fn ignores_sync_origin<n>(
+  licenses: Licenses<n>,
+  center: Hertz,
+  channel: Channel,
+  rasters: Rasters,
+  sync_origin: Hertz?,
+  from: Hertz,
+  to: Hertz,
+) -> Bool {
+  claim result
+
+  moved = Rasters { ..rasters, sync_origin }
+  var first = Answer {}, second = Answer {}
+  licenses.check(center, channel, rasters, edit first)
+  licenses.check(center, channel, moved, edit second)
+  first.verdict == second.verdict
+    and licenses.legal_centers(channel, rasters, from, to)
+      == licenses.legal_centers(channel, moved, from, to)
+}
+
+// A generic function is only proved at the sizes that it's called with, so this calls the three
 // above, and through them each method of `Licenses`, at the sizes that a radio is likely to have.
 // It never runs. For the other sizes, see test/sizes.sh.
 pub fn at_likely_sizes(blocks: [Block], center: Hertz, channel: Channel, rasters: Rasters) {
@@ -212,6 +233,15 @@ pub fn at_powers_of_two_up_to<n>(
 pub fn at_size<n>(blocks: [Block], center: Hertz, channel: Channel, rasters: Rasters) {
   _ = load_then_check<n>(blocks, center, channel, rasters) catch _ {}
   _ = load_then_list<n>(blocks, channel, rasters, 0, center) catch _ {}
+  _ = ignores_sync_origin<n>(
+    Licenses<n>.load(blocks),
+    center,
+    channel,
+    rasters,
+    none,
+    0,
+    center,
+  ) catch _ {}
 }
 
 // The frequency that's reported for an edge is exact, or else half a hertz further out.
