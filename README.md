@@ -26,6 +26,11 @@ fn main() {
     Console.print("{answer.sync_offset} Hz from a sync point")  // 480000 Hz from a sync point
   }
 
+  // If the band plan's sync points count from somewhere other than `origin`, say where.
+  shifted = Rasters { ..rasters, sync_origin: 150_000 }
+  licenses.check(3420 * mhz, channel, shifted, edit answer)
+  Console.print("{answer.sync_offset} Hz from a sync point")  // 150000 Hz from a sync point
+
   // Offline. This prints [3415000000, 3420000000, 3425000000].
   Console.print("{licenses.legal_centers(channel, rasters, 3300 * mhz, 3800 * mhz)}")
 }
@@ -35,24 +40,27 @@ A check writes the sync offset, and one of these verdicts. The rules are tried f
 
 | Verdict | Meaning |
 |-|-|
-| `:off_raster` | The center isn't a whole number of channel steps from the origin. |
+| `:off_raster` | The center isn't a whole number of channel steps from `origin`. |
 | `:unlicensed_edge(edge)` | That guard-widened edge, `:lower` or `:upper`, isn't in any block. |
 | `:crosses_gap(edge)` | Both edges are in blocks, but a gap cuts that one off from the center. |
 | `:accepted` | No rule failed. |
 
 - `channel.edge(edge, center)` gives the offending edge's frequency.
 - `load` takes blocks in any order, and uses no heap either. It fails with `:too_many_blocks` or `:overlapping_block(index)`.
+- **Blocks only touch if one's `high` equals the next one's `low`.** Blocks written 100 to 199 and 200 to 299 are one hertz apart, so they load without complaint, and a carrier across them is turned away. If your license means them to touch, write 100 to 200 and 200 to 299.
 - A negative frequency or guard, a bandwidth or step of zero, or a block whose `low` isn't below its `high` is a caller's mistake, and panics where the value is made. Test numbers from outside with `Hertz.of(n)`, `Width.of(n)` and `low < high`.
-- The sync raster shares the channel raster's origin, and its offset never rejects a carrier. NOTES.md has those open questions.
+- The sync points are `sync_origin` and every whole number of sync steps above and below it. It can be any frequency from 0 Hz up, on the channel raster or not. If it's left out or `none`, they count from `origin`. The offset is measured from the carrier's center, and never rejects a carrier.
+- Handle a bad number before you give it as a sync origin, as in `sync_origin: Hertz.of(n) else fail …`. A bare `Hertz.of(n)` is `none` for a negative number, which would count as giving no sync origin.
 
 demo/main.stet shows each verdict. Build it with `stet build demo/main.stet -o tmp/demo`, and run `tmp/demo`.
 
 ## What's proved
 proved.stet states the rules from loading through to the answer, about the blocks as they were given. The claims about the heap are in raster.stet.
 
-- A carrier is accepted exactly when its center is a whole number of steps from the origin, and every hertz of it and its guards is in one of the blocks that were loaded. So a gap of even one hertz is never bridged, and a legal carrier is never turned away.
+- A carrier is accepted exactly when its center is a whole number of steps from the channel raster's origin, and every hertz of it and its guards is in one of the blocks that were loaded. So a gap of even one hertz is never bridged, and a legal carrier is never turned away.
 - A rejection names the first rule that failed, and the edge, as in the table above. `channel.edge` gives that edge's frequency, rounded outward to a whole hertz.
-- The sync offset is the distance to the nearest sync point, and is at most half a sync step.
+- The sync offset is the distance to the nearest sync point, and is at most half a sync step. The points count from the sync origin if one is given, and otherwise from the channel raster's origin.
+- Giving a sync origin, or changing it, changes no verdict and no band's list.
 - A band's list has exactly the centers in it that a check accepts, in rising order with no repeats.
 - Loading fails exactly when there are too many blocks or two of them overlap. The error is `:too_many_blocks` whenever there are too many, and otherwise has the index of the first block that overlaps an earlier one.
 - Checking and loading never allocate or free.
@@ -88,7 +96,7 @@ pub fn retune(
 ```
 
 ## What's checked at run time
-A negative frequency or guard, a bandwidth or step of zero, and an empty or backward block panic in the caller's code, before the package sees them. test/misuse.sh tries each, and the nearest value that's allowed.
+A negative frequency (a sync origin included) or guard, a bandwidth or step of zero, and an empty or backward block panic in the caller's code, before the package sees them. test/misuse.sh tries each, and the nearest value that's allowed.
 
 ## What's only tested
 The text of a load error, and that a new `Answer` says `:unchecked`. The tests also compare checks and lists with a slow model, try the largest numbers and a table of 4,096 blocks, and run this page's examples from another project (test/readme.sh). test/own_size.sh plants bugs at size 100, and expects the proof of `load` and `retune` above to find them.

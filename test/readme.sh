@@ -16,5 +16,6 @@ stet run src/main.stet > printed
 
 diff - printed <<'EXPECTED'
 480000 Hz from a sync point
+150000 Hz from a sync point
 [3415000000, 3420000000, 3425000000]
 EXPECTED
