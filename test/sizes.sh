@@ -10,7 +10,7 @@ generic_code() {
     { sub(/ *\/\/.*/, "") }
     /^$/ { next }
     /^[^ })]/ { generic = /fn [A-Za-z_.]+</; body = 0 }
-    /^  [^ }]/ { claim = /^  claim / }
+    /^  [^ })]/ { claim = /^  claim / }
     /^}/ || !generic { next }
     /^[^ ].*}$/ { sub(/^[^{]*\{ /, ""); sub(/ }$/, ""); print; next }
     body && !claim { sub(/^  /, ""); print }
