@@ -21,6 +21,12 @@ pub spec fn is_distance_to_nearest(
     }
 }
 
+// Whether there's a point within `reach` of the frequency.
+pub spec fn is_near(frequency: Int, origin: Int, step: Width, reach: Hertz) -> Bool {
+  past = (frequency - origin).floor_mod(step)
+  past <= reach or step - past <= reach
+}
+
 pub fn has_point(frequency: Hertz, origin: Hertz, step: Width) -> Bool {
   claim result == is_point(frequency, origin, step)
 
