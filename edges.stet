@@ -39,6 +39,7 @@ pub type Verdict =
   | off_raster             // The center isn't a whole number of steps from the origin.
   | unlicensed_edge(Edge)  // This edge isn't in any block.
   | crosses_gap(Edge)      // Both edges are licensed, but a gap cuts this one off from the center.
+  | too_far_from_sync      // The sync offset is more than the sync limit.
 
 // What the edge and run rules say of a carrier. It works in half hertz, so nothing is rounded.
 pub spec fn expected(licensed: [Block], channel: Channel, center: Hertz) -> Verdict {

@@ -2,6 +2,7 @@
 import ./edges { Channel }
 import ./grid { Hertz, Width }
 import ./runs { Block }
+import ./sync { Limit }
 
 pub spec fn is_rising(centers: [Hertz]) -> Bool {
   every later in 0..centers.size {
@@ -9,12 +10,14 @@ pub spec fn is_rising(centers: [Hertz]) -> Bool {
   }
 }
 
-// Lists the raster's points from `from` to `to` at which the channel fits in a run.
+// Lists the raster's points from `from` to `to` that are within any sync limit, and at which the
+// channel fits in a run.
 pub fn centers(
   licensed: [Block],
   channel: Channel,
   origin: Hertz,
   step: Width,
+  limit: Limit?,
   from: Hertz,
   to: Hertz,
 ) -> List<Hertz> {
@@ -23,7 +26,7 @@ pub fn centers(
   claim every center: Hertz {
     result.has(center)
       == (from <= center <= to
-        and grid.is_point(center, origin, step)
+        and sync.is_usable(center, origin, step, limit)
         and runs.spans(licensed, channel.lower_edge(center), channel.upper_edge(center)))
   }
 
@@ -35,13 +38,18 @@ pub fn centers(
     invariant every center: Hertz {
       found.has(center)
         == (from <= center <= to
-          and grid.is_point(center, origin, step)
+          and sync.is_usable(center, origin, step, limit)
           and runs.spans(licensed[..at], center - below, center + above))
     }
 
     low = max(below + run.low, i128(from))
     high = min(i128(run.high) - above, i128(to))
-    if low <= high { push_points(edit found, Int(low), Int(high), origin, step) }
+    if low > high { continue }
+    if limit is none {
+      push_points(edit found, Int(low), Int(high), origin, step)
+    } else {
+      push_usable(edit found, Int(low), Int(high), origin, step, limit)
+    }
   }
 
   found
@@ -64,5 +72,31 @@ fn push_points(edit found: List<Hertz>, low: Hertz, high: Hertz, origin: Hertz, 
 
     found.push(Int(next))
     next += step
+  }
+}
+
+// Appends the raster's points from `low` to `high` that are within the limit. It jumps from each to
+// the next, so the points that are ruled out are never visited.
+fn push_usable(
+  edit found: List<Hertz>,
+  low: Hertz,
+  high: Hertz,
+  origin: Hertz,
+  step: Width,
+  limit: Limit?,
+) {
+  proved require is_rising(found) and every center in found { center < low }
+  claim is_rising(found)
+  claim every center: Hertz {
+    found.has(center)
+      == ((old found).has(center)
+        or (low <= center <= high and sync.is_usable(center, origin, step, limit)))
+  }
+
+  var from = low
+  while sync.lowest(origin, step, limit, from, high) is some(next) {
+    found.push(next)
+    if next == high { return }  // There may be no hertz above it.
+    from = next + 1
   }
 }

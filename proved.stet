@@ -83,6 +83,19 @@ spec fn is_sync_point(frequency: Int, rasters: Rasters) -> Bool {
   }
 }
 
+// Whether a handset can find the carrier: there's no limit, or a sync point is within it.
+spec fn is_findable(center: Hertz, rasters: Rasters) -> Bool {
+  limit = rasters.sync_limit else return true
+  any point in center - limit..=center + limit { is_sync_point(point, rasters) }
+}
+
+// The terms on which a carrier is accepted, listed or found.
+spec fn is_allowed(blocks: [Block], center: Hertz, channel: Channel, rasters: Rasters) -> Bool {
+  is_whole_steps(center, rasters.origin, rasters.channel_step)
+    and uses_only(blocks, center, channel)
+    and is_findable(center, rasters)
+}
+
 // Loads a table and checks one carrier, as a radio does.
 fn load_then_check<n>(
   blocks: [Block],
@@ -106,21 +119,28 @@ fn load_then_check<n>(
   }
 
   // Not one hertz of anyone else's spectrum is used, so no gap is ever bridged. And a carrier on
-  // the raster that keeps to the operator's spectrum is never turned away.
+  // the raster that keeps to the operator's spectrum is only turned away if handsets can't find it.
   claim if succeeds {
-    (result.verdict is :accepted)
-      == (is_whole_steps(center, rasters.origin, rasters.channel_step)
-        and uses_only(blocks, center, channel))
+    (result.verdict is :accepted) == is_allowed(blocks, center, channel, rasters)
+  }
+
+  // The limit is on the very offset that's reported.
+  claim if succeeds {
+    is_findable(center, rasters)
+      == if rasters.sync_limit is some(limit) { result.sync_offset <= limit } else { true }
   }
 
   // A rejection names the first rule that failed, and the edge that failed it.
   claim if succeeds {
     result.verdict
-      == if is_whole_steps(center, rasters.origin, rasters.channel_step) {
-        edge_verdict(blocks, center, channel)
-      } else {
+      == if not is_whole_steps(center, rasters.origin, rasters.channel_step) {
         :off_raster
-      }
+      } else if edge_verdict(blocks, center, channel) is not :accepted
+          or is_findable(center, rasters) {
+            edge_verdict(blocks, center, channel)
+          } else {
+            :too_far_from_sync
+          }
   }
 
   // Some sync point is exactly this far away, and none is nearer.
@@ -161,10 +181,7 @@ fn load_then_list<n>(
   // that the radio would refuse, and never misses one.
   claim if succeeds {
     every center: Hertz {
-      result.has(center)
-        == (from <= center <= to
-          and is_whole_steps(center, rasters.origin, rasters.channel_step)
-          and uses_only(blocks, center, channel))
+      result.has(center) == (from <= center <= to and is_allowed(blocks, center, channel, rasters))
     }
   }
 
@@ -184,7 +201,8 @@ fn load_then_list<n>(
   licenses.legal_centers(channel, rasters, from, to)
 }
 
-// Giving a sync origin, moving it or taking it away changes no verdict and no planner's list.
+// With no sync limit, giving a sync origin, moving it or taking it away changes no verdict and no
+// planner's list.
 fn ignores_sync_origin<n>(
   licenses: Licenses<n>,
   center: Hertz,
@@ -194,7 +212,7 @@ fn ignores_sync_origin<n>(
   from: Hertz,
   to: Hertz,
 ) -> Bool {
-  claim result
+  claim if rasters.sync_limit is none { result }
 
   moved = Rasters { ..rasters, sync_origin }
   var first = Answer {}, second = Answer {}

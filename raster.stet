@@ -10,6 +10,7 @@ import ./edges
 import ./grid
 import ./planning
 import ./runs
+import ./sync
 
 // A frequency, or a distance between two. For a number from outside, use `Hertz.of(n)`.
 pub type Hertz = grid.Hertz
@@ -18,12 +19,19 @@ pub type Hertz = grid.Hertz
 pub type Width = grid.Width
 
 // The channel raster has a point at `origin`. The sync raster has one at `sync_origin`, or at
-// `origin` if that's left out. Each runs in both directions from its point.
+// `origin` if that's left out. Each runs in both directions from its point. If there's a
+// `sync_limit`, a center may be at most that far from a sync point.
 pub data Rasters {
   origin: Hertz,
   channel_step: Width,
   sync_step: Width,
   sync_origin: Hertz? = none,
+  sync_limit: Hertz? = none,
+}
+
+// The sync limit, along with the raster that it's measured from.
+fn Rasters.limit(self) -> sync.Limit? {
+  sync.Limit { origin: @sync_origin else @origin, step: @sync_step, reach: try @sync_limit }
 }
 
 // Whether a center is a whole number of channel steps from the origin.
@@ -83,10 +91,24 @@ pub type Verdict = edges.Verdict
 // Make one with `Answer {}` before the tuning loop. Each check overwrites all of it.
 pub data Answer { verdict: Verdict = :unchecked, sync_offset: Hertz = 0 }
 
-// Whether the center is on the raster, with both guard-widened edges inside one run.
+// Whether the center is on the raster and within any sync limit, with both guard-widened edges
+// inside one run.
 pub spec fn is_legal(center: Hertz, channel: Channel, rasters: Rasters, licensed: [Block]) -> Bool {
-  grid.is_point(center, rasters.origin, rasters.channel_step)
+  sync.is_usable(center, rasters.origin, rasters.channel_step, rasters.limit())
     and runs.spans(licensed, channel.lower_edge(center), channel.upper_edge(center))
+}
+
+// The first rule that a carrier fails.
+pub spec fn expected(
+  center: Hertz,
+  channel: Channel,
+  rasters: Rasters,
+  licensed: [Block],
+) -> Verdict {
+  if not grid.is_point(center, rasters.origin, rasters.channel_step) { return :off_raster }
+  verdict = edges.expected(licensed, channel, center)
+  if verdict is not :accepted { return verdict }
+  if sync.allows(rasters.limit(), center) { :accepted } else { :too_far_from_sync }
 }
 
 // Decides one retune. The sync offset is reported whatever the verdict is.
@@ -102,13 +124,7 @@ pub fn Licenses.check<n>(
   claim never panics
   claim terminates
   claim (answer.verdict is :accepted) == is_legal(center, channel, rasters, @runs())
-  claim answer.verdict
-    == if grid.is_point(center, rasters.origin, rasters.channel_step) {
-      edges.expected(@runs(), channel, center)
-    } else {
-      :off_raster
-    }
-
+  claim answer.verdict == expected(center, channel, rasters, @runs())
   claim grid.is_distance_to_nearest(
     answer.sync_offset,
     center,
@@ -128,13 +144,7 @@ fn decide(licensed: [Block], center: Hertz, channel: Channel, rasters: Rasters) 
   claim never panics
   claim terminates
   claim (result.verdict is :accepted) == is_legal(center, channel, rasters, licensed)
-  claim result.verdict
-    == if grid.is_point(center, rasters.origin, rasters.channel_step) {
-      edges.expected(licensed, channel, center)
-    } else {
-      :off_raster
-    }
-
+  claim result.verdict == expected(center, channel, rasters, licensed)
   claim grid.is_distance_to_nearest(
     result.sync_offset,
     center,
@@ -143,14 +153,18 @@ fn decide(licensed: [Block], center: Hertz, channel: Channel, rasters: Rasters) 
   )
   claim 2 * result.sync_offset <= rasters.sync_step
 
-  Answer {
-    verdict: if rasters.has_center(center) {
-      edges.judge(licensed, channel, center)
-    } else {
-      :off_raster
-    },
-    sync_offset: rasters.sync_offset(center),
+  var verdict: Verdict = if rasters.has_center(center) {
+    edges.judge(licensed, channel, center)
+  } else {
+    :off_raster
   }
+
+  sync_offset = rasters.sync_offset(center)
+  if rasters.sync_limit is some(limit) and sync_offset > limit and verdict is :accepted {
+    verdict = :too_far_from_sync
+  }
+
+  Answer { verdict, sync_offset }
 }
 
 // Lists, in rising order, every center from `from` to `to` inclusive that `check` would accept.
@@ -167,5 +181,13 @@ pub fn Licenses.legal_centers<n>(
     result.has(center) == (from <= center <= to and is_legal(center, channel, rasters, @runs()))
   }
 
-  planning.centers(@runs(), channel, rasters.origin, rasters.channel_step, from, to)
+  planning.centers(
+    @runs(),
+    channel,
+    rasters.origin,
+    rasters.channel_step,
+    rasters.limit(),
+    from,
+    to,
+  )
 }

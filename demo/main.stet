@@ -11,6 +11,7 @@ fn describe(verdict: Verdict, channel: Channel, center: Hertz) -> Text {
     :off_raster => "off the channel raster"
     :unlicensed_edge(edge) => "{edge} edge at {channel.edge(edge, center)} Hz is unlicensed"
     :crosses_gap(edge) => "{edge} edge at {channel.edge(edge, center)} Hz is across a gap"
+    :too_far_from_sync => "too far from a sync point"
   }
 }
 
@@ -31,6 +32,11 @@ fn main() {
     verdict = describe(answer.verdict, channel, center)
     Console.print("{center} Hz: {verdict}, sync offset {answer.sync_offset} Hz")
   }
+
+  // Handsets only look this close to a sync point.
+  strict = Rasters { ..rasters, sync_limit: 100 * khz }
+  licenses.check(3420 * mhz, channel, strict, edit answer)
+  Console.print("with a sync limit: {describe(answer.verdict, channel, 3420 * mhz)}")
 
   centers = licenses.legal_centers(channel, rasters, 3429_500 * khz, 3450_700 * khz)
   Console.print("legal centers in kHz: {centers.map(center => center / khz)}")

@@ -35,6 +35,7 @@ fn main() {
     channel_step: number("channel_step", 10),
     sync_step: number("sync_step", 100),
     sync_origin: number("sync_origin", 30),
+    sync_limit: number("sync_limit", 40),
   }
 
   licenses = Licenses<1>.load([block])
@@ -63,7 +64,7 @@ expect_limit() {
   done
 }
 
-for name in low lower_guard upper_guard origin sync_origin center from to; do
+for name in low lower_guard upper_guard origin sync_origin sync_limit center from to; do
   expect_limit $name 0 -1
 done
 for name in bandwidth channel_step sync_step; do expect_limit $name 1 0 -1; done

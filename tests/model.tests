@@ -15,6 +15,7 @@ data Setup {
   guards: (Small, Small),
   origin: Spot,
   sync_origin: Spot?,
+  sync_limit: Small?,
   steps: (Small, Step),
 }
 
@@ -51,7 +52,12 @@ fn model_verdict(blocks: [Block], center: Int, channel: Channel, rasters: Raster
   lower = 2 * (center - channel.lower_guard) - channel.bandwidth
   upper = 2 * (center + channel.upper_guard) + channel.bandwidth
   if distance_to_point(center, rasters.origin, rasters.channel_step) != 0 { return :off_raster }
-  if has_run(blocks, lower, upper) { return :accepted }
+  if has_run(blocks, lower, upper) {
+    limit = rasters.sync_limit else return :accepted
+    offset = distance_to_point(center, rasters.sync_origin else rasters.origin, rasters.sync_step)
+    return if offset > limit { :too_far_from_sync } else { :accepted }
+  }
+
   if not has_run(blocks, lower, lower) { return :unlicensed_edge(:lower) }
   if not has_run(blocks, upper, upper) { return :unlicensed_edge(:upper) }
   :crosses_gap(if has_run(blocks, lower, 2 * center) { :upper } else { :lower })
@@ -76,6 +82,7 @@ test "checks and lists agree with the model" (
     channel_step: setup.steps.0 + 1,
     sync_step: setup.steps.1,
     sync_origin: setup.sync_origin,
+    sync_limit: setup.sync_limit.map(limit => Hertz(limit)),
   }
 
   sync_origin = setup.sync_origin else setup.origin
