@@ -71,3 +71,10 @@ pub fn judge(licensed: [Block], channel: Channel, center: Hertz) -> Verdict {
   if runs.find(licensed, upper - odd, upper) is none { return :unlicensed_edge(:upper) }
   :crosses_gap(if center <= run.high { :upper } else { :lower })
 }
+
+// The lowest and highest frequencies from `from` to `to` at which the channel fits in the run.
+pub fn centers_in(run: Block, channel: Channel, from: Hertz, to: Hertz) -> (Hertz, Hertz)? {
+  low = max(run.low - channel.lower_edge(0), i128(from))
+  high = min(run.high - channel.upper_edge(0), i128(to))
+  if low <= high { (Int(low), Int(high)) } else { none }
+}

@@ -30,8 +30,6 @@ pub fn centers(
         and runs.spans(licensed, channel.lower_edge(center), channel.upper_edge(center)))
   }
 
-  below = -channel.lower_edge(0)
-  above = channel.upper_edge(0)
   var found = List<Hertz>()
   for at, run in licensed {
     // The list has exactly the centers that fit in the runs so far.
@@ -39,16 +37,14 @@ pub fn centers(
       found.has(center)
         == (from <= center <= to
           and sync.is_usable(center, origin, step, limit)
-          and runs.spans(licensed[..at], center - below, center + above))
+          and runs.spans(licensed[..at], channel.lower_edge(center), channel.upper_edge(center)))
     }
 
-    low = max(below + run.low, i128(from))
-    high = min(i128(run.high) - above, i128(to))
-    if low > high { continue }
+    (low, high) = edges.centers_in(run, channel, from, to) else continue
     if limit is none {
-      push_points(edit found, Int(low), Int(high), origin, step)
+      push_points(edit found, low, high, origin, step)
     } else {
-      push_usable(edit found, Int(low), Int(high), origin, step, limit)
+      push_usable(edit found, low, high, origin, step, limit)
     }
   }
 

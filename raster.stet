@@ -10,6 +10,7 @@ import ./edges
 import ./grid
 import ./planning
 import ./runs
+import ./search
 import ./sync
 
 // A frequency, or a distance between two. For a number from outside, use `Hertz.of(n)`.
@@ -190,4 +191,109 @@ pub fn Licenses.legal_centers<n>(
     from,
     to,
   )
+}
+
+// Where a search looks. Each direction includes the wanted frequency itself.
+pub type Direction = up | down | either
+
+// A center that a check accepts, and the sync offset that the check reports.
+pub data Found { center: Hertz, sync_offset: Hertz }
+
+// Whether a search may give this center: it's legal, in the band and in the right direction.
+pub spec fn is_candidate(
+  center: Hertz,
+  wanted: Hertz,
+  channel: Channel,
+  rasters: Rasters,
+  from: Hertz,
+  to: Hertz,
+  direction: Direction,
+  licensed: [Block],
+) -> Bool {
+  from <= center <= to
+    and (direction is not :up or center >= wanted)
+    and (direction is not :down or center <= wanted)
+    and is_legal(center, channel, rasters, licensed)
+}
+
+// Whether `center` is nearer the wanted frequency than `other`, or as near and no higher.
+pub spec fn is_as_good(center: Hertz, other: Hertz, wanted: Hertz) -> Bool {
+  (center - wanted).abs() < (other - wanted).abs()
+    or ((center - wanted).abs() == (other - wanted).abs() and center <= other)
+}
+
+// Finds the center from `from` to `to` inclusive that `check` would accept and that's nearest the
+// wanted frequency, or none if there isn't one in that direction. Of two that are equally near, it
+// gives the lower. Like a check, it's for the tuning loop.
+pub fn Licenses.nearest_center<n>(
+  self,
+  wanted: Hertz,
+  channel: Channel,
+  rasters: Rasters,
+  from: Hertz,
+  to: Hertz,
+  direction: Direction,
+) -> Found? {
+  claim never allocates
+  claim never frees
+  claim never panics
+  claim terminates
+  claim if result is some(found) {
+    is_candidate(found.center, wanted, channel, rasters, from, to, direction, @runs())
+      and found.sync_offset == rasters.sync_offset(found.center)
+  }
+
+  claim every other: Hertz {
+    if is_candidate(other, wanted, channel, rasters, from, to, direction, @runs()) {
+      result is some(found) and is_as_good(found.center, other, wanted)
+    }
+  }
+
+  find_nearest(@runs(), wanted, channel, rasters, from, to, direction)
+}
+
+// All the work of a search. It takes a slice, so that its claims are proved for a table of any
+// size.
+fn find_nearest(
+  licensed: [Block],
+  wanted: Hertz,
+  channel: Channel,
+  rasters: Rasters,
+  from: Hertz,
+  to: Hertz,
+  direction: Direction,
+) -> Found? {
+  proved require runs.are_apart(licensed)
+  claim never allocates
+  claim never frees
+  claim never panics
+  claim terminates
+  claim if result is some(found) {
+    is_candidate(found.center, wanted, channel, rasters, from, to, direction, licensed)
+      and found.sync_offset == rasters.sync_offset(found.center)
+  }
+
+  claim every other: Hertz {
+    if is_candidate(other, wanted, channel, rasters, from, to, direction, licensed) {
+      result is some(found) and is_as_good(found.center, other, wanted)
+    }
+  }
+
+  (origin, step, limit) = (rasters.origin, rasters.channel_step, rasters.limit())
+  var below: Hertz? = none, above: Hertz? = none
+  if direction is not :up {
+    below = search.highest(licensed, channel, origin, step, limit, from, min(to, wanted))
+  }
+
+  if direction is not :down {
+    above = search.lowest(licensed, channel, origin, step, limit, max(from, wanted), to)
+  }
+
+  center = if below is some(low) and above is some(high) {
+    if wanted - low <= high - wanted { low } else { high }
+  } else {
+    try (below else above)
+  }
+
+  Found { center, sync_offset: rasters.sync_offset(center) }
 }

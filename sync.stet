@@ -32,3 +32,23 @@ pub fn lowest(origin: Hertz, step: Width, limit: Limit?, low: Hertz, high: Hertz
   most = (high - first) / step
   first + step * try strides.until_near(first - given.origin, step, given.step, given.reach, most)
 }
+
+// The highest usable center from `low` to `high`.
+pub fn highest(origin: Hertz, step: Width, limit: Limit?, low: Hertz, high: Hertz) -> Hertz? {
+  claim if result is some(found) {
+    low <= found <= high and is_usable(found, origin, step, limit)
+  }
+
+  claim every center in low..=high {
+    if is_usable(center, origin, step, limit) { result is some(found) and found >= center }
+  }
+
+  gap = (high - origin).floor_mod(step)
+  if gap > high - low { return none }
+  last = high - gap
+  given = limit else return last
+  most = (last - low) / step
+
+  // A walk down is a walk up in a mirror.
+  last - step * try strides.until_near(given.origin - last, step, given.step, given.reach, most)
+}

@@ -1,4 +1,5 @@
-// Loads an operator's licenses, checks a few retunes, and lists the legal centers in a band.
+// Loads an operator's licenses, checks a few retunes, searches for a center, and lists the legal
+// centers in a band.
 import raster { Answer, Block, Channel, Hertz, Licenses, Rasters, Verdict }
 
 const khz = 1_000
@@ -37,6 +38,10 @@ fn main() {
   strict = Rasters { ..rasters, sync_limit: 100 * khz }
   licenses.check(3420 * mhz, channel, strict, edit answer)
   Console.print("with a sync limit: {describe(answer.verdict, channel, 3420 * mhz)}")
+  if licenses.nearest_center(3420 * mhz, channel, strict, 3400 * mhz, 3480 * mhz, :either)
+      is some(found) {
+    Console.print("the nearest that works is {found.center} Hz, sync offset {found.sync_offset} Hz")
+  }
 
   centers = licenses.legal_centers(channel, rasters, 3429_500 * khz, 3450_700 * khz)
   Console.print("legal centers in kHz: {centers.map(center => center / khz)}")

@@ -42,6 +42,8 @@ fn main() {
   var answer = Answer {}
   licenses.check(number("center", 150), channel, rasters, edit answer)
   _ = licenses.legal_centers(channel, rasters, number("from", 100), number("to", 200))
+  (from, to) = (number("search_from", 100), number("search_to", 200))
+  _ = licenses.nearest_center(number("wanted", 150), channel, rasters, from, to, :either)
   Console.print("finished")
 }
 STET
@@ -64,7 +66,8 @@ expect_limit() {
   done
 }
 
-for name in low lower_guard upper_guard origin sync_origin sync_limit center from to; do
+for name in low lower_guard upper_guard origin sync_origin sync_limit center from to \
+  wanted search_from search_to; do
   expect_limit $name 0 -1
 done
 for name in bandwidth channel_step sync_step; do expect_limit $name 1 0 -1; done

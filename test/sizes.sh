@@ -23,7 +23,16 @@ run_count = runs.join(blocks, edit slots)
 Licenses { slots, run_count }
 @slots[..@run_count]
 answer = decide(@runs(), center, channel, rasters)
-planning.centers(@runs(), channel, rasters.origin, rasters.channel_step, rasters.limit(), from, to)'
+planning.centers(
+  @runs(),
+  channel,
+  rasters.origin,
+  rasters.channel_step,
+  rasters.limit(),
+  from,
+  to,
+)
+find_nearest(@runs(), wanted, channel, rasters, from, to, direction)'
 
 if [ "$(generic_code)" != "$expected" ]; then
   printf 'The generic code in raster.stet was:\n%s\n\nIt is now:\n%s\n\n' "$expected" "$(generic_code)"

@@ -1,6 +1,6 @@
 // Compares the package with a slow model that's written from the spec's words. The model follows
 // touching blocks one by one, works in half hertz, and searches for raster points.
-import raster { Answer, Block, Channel, Hertz, Licenses, Rasters, Verdict }
+import raster { Answer, Block, Channel, Direction, Found, Hertz, Licenses, Rasters, Verdict }
 
 // These are small, so that edges often land on or beside a boundary.
 type Small = Int where 0 <= it <= 3
@@ -63,7 +63,18 @@ fn model_verdict(blocks: [Block], center: Int, channel: Channel, rasters: Raster
   :crosses_gap(if has_run(blocks, lower, 2 * center) { :upper } else { :lower })
 }
 
-test "checks and lists agree with the model" (
+// The list rises, and `min_by` takes the first of equals, so the lower wins a tie.
+fn model_nearest(legal: [Hertz], wanted: Hertz, direction: Direction) -> Hertz? {
+  ahead = legal.filter(center => match direction {
+    :up => center >= wanted
+    :down => center <= wanted
+    :either => true
+  })
+
+  ahead.min_by(center => (center - wanted).abs())
+}
+
+test "checks, lists and searches agree with the model" (
   pieces: [Piece; 6],
   setup: Setup,
   from: Spot,
@@ -96,6 +107,16 @@ test "checks and lists agree with the model" (
   }
 
   expect licenses.legal_centers(channel, rasters, from, to) == legal
+
+  for wanted in 0..80 {
+    for direction in Direction.all {
+      expect licenses.nearest_center(wanted, channel, rasters, from, to, direction)
+        == model_nearest(legal, wanted, direction).map(center => Found {
+          center,
+          sync_offset: distance_to_point(center, sync_origin, rasters.sync_step),
+        })
+    }
+  }
 }
 
 test "loading names the first block that reuses a hertz" (spots: [(Spot, Step); 5]) {
