@@ -2,6 +2,8 @@
 // points between. There may be billions of those.
 import ./grid { Hertz, Width }
 
+part proofs/strides
+
 // A jump of some number of strides, and how far it shifts the walk relative to the other raster.
 data Jump { strides: Hertz, shift: Hertz }
 
@@ -24,22 +26,37 @@ pub fn until_near(start: Int, stride: Width, step: Width, reach: Hertz, most: He
 
   var count: Hertz = 0, miss = start.floor_mod(step)
   var away = Jump { strides: 1, shift: stride }, back = Jump { strides: 0, shift: step }
+  spec var sign = 1
+  proof starts_well(walk(count, miss, away, back), start, stride, step, reach)
   while miss > reach {
+    decreases back.shift
+    invariant count <= most and miss >= -reach and (sign == 1 or sign == -1)
+    invariant away.strides * back.shift + back.strides * away.shift == step
+    invariant is_true(walk(count, miss, away, back), sign, start, stride, step)
+    invariant loses_none(walk(count, miss, away, back), start, stride, step, reach)
+
+    spec now = walk(count, miss, away, back)
+    proof answers_are_ahead(now, start, stride, step, reach)
     if back.shift == 0 { return none }
     needed = i128((miss - reach).ceil_div(back.shift))
+    fit = away.shift / back.shift
+    proof stays_true(now, needed, fit, sign, start, stride, step)
+    proof pass_loses_none(now, needed, fit, start, stride, step, reach)
+    proof answers_are_ahead(after_pass(now, needed, fit), start, stride, step, reach)
     if needed * back.strides > most - count { return none }
     count += Int(needed * back.strides)
     miss = Int(needed * back.shift - miss)
 
     // An answer also undoes each jump away with as many jumps back as fit in it.
-    shorter = Jump {
-      strides: away.strides + away.shift / back.shift * back.strides,
-      shift: away.shift % back.shift,
-    }
+    shorter = Jump { strides: away.strides + fit * back.strides, shift: away.shift % back.shift }
 
     away = back
     back = shorter
+    spec sign = -sign
+    prove walk(count, miss, away, back) == after_pass(now, needed, fit)
   }
 
+  proof answers_are_ahead(walk(count, miss, away, back), start, stride, step, reach)
+  proof ends_near(start + count * stride, sign * miss, step, reach)
   count
 }
