@@ -91,6 +91,14 @@ fn push_usable(
 
   var from = low
   while sync.lowest(origin, step, limit, from, high) is some(next) {
+    invariant every center: Hertz {
+      found.has(center)
+        == ((old found).has(center)
+          or (low <= center < from
+            and center <= high
+            and sync.is_usable(center, origin, step, limit)))
+    }
+
     found.push(next)
     if next == high { return }  // There may be no hertz above it.
     from = next + 1

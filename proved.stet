@@ -212,14 +212,15 @@ fn ignores_sync_origin<n>(
   from: Hertz,
   to: Hertz,
 ) -> Bool {
-  claim if rasters.sync_limit is none { result }
+  claim result
 
-  moved = Rasters { ..rasters, sync_origin }
+  given = Rasters { ..rasters, sync_limit: none }
+  moved = Rasters { ..given, sync_origin }
   var first = Answer {}, second = Answer {}
-  licenses.check(center, channel, rasters, edit first)
+  licenses.check(center, channel, given, edit first)
   licenses.check(center, channel, moved, edit second)
   first.verdict == second.verdict
-    and licenses.legal_centers(channel, rasters, from, to)
+    and licenses.legal_centers(channel, given, from, to)
       == licenses.legal_centers(channel, moved, from, to)
 }
 

@@ -2,6 +2,8 @@
 import ./grid { Hertz, Width }
 import ./strides
 
+part proofs/sync
+
 // A center has to be within `reach` of a point of the sync raster that has this origin and step.
 pub data Limit { origin: Hertz, step: Width, reach: Hertz }
 
@@ -29,8 +31,22 @@ pub fn lowest(origin: Hertz, step: Width, limit: Limit?, low: Hertz, high: Hertz
   if gap > high - low { return none }
   first = low + gap
   given = limit else return first
+  start = first - given.origin
   most = (high - first) / step
-  first + step * try strides.until_near(first - given.origin, step, given.step, given.reach, most)
+  prove every center in low..=high {
+    if is_usable(center, origin, step, limit) {
+      any count in 0..=most {
+        center == first + count * step
+          and grid.is_near(start + count * step, 0, given.step, given.reach)
+      }
+    }
+  } by {
+    steps_between(first, center, origin, step)
+    spec count = (center - first).floor_div(step)
+    prove 0 <= count <= most and grid.is_near(start + count * step, 0, given.step, given.reach)
+  }
+
+  first + step * try strides.until_near(start, step, given.step, given.reach, most)
 }
 
 // The highest usable center from `low` to `high`.
@@ -47,8 +63,20 @@ pub fn highest(origin: Hertz, step: Width, limit: Limit?, low: Hertz, high: Hert
   if gap > high - low { return none }
   last = high - gap
   given = limit else return last
+  start = given.origin - last  // A walk down is a walk up in a mirror.
   most = (last - low) / step
+  prove every center in low..=high {
+    if is_usable(center, origin, step, limit) {
+      any count in 0..=most {
+        center == last - count * step
+          and grid.is_near(start + count * step, 0, given.step, given.reach)
+      }
+    }
+  } by {
+    steps_between(center, last, origin, step)
+    spec count = (last - center).floor_div(step)
+    prove 0 <= count <= most and grid.is_near(start + count * step, 0, given.step, given.reach)
+  }
 
-  // A walk down is a walk up in a mirror.
-  last - step * try strides.until_near(given.origin - last, step, given.step, given.reach, most)
+  last - step * try strides.until_near(start, step, given.step, given.reach, most)
 }

@@ -8,6 +8,19 @@ proof fn points_are_whole_steps(frequency: Int, origin: Int, step: grid.Width) {
   prove if grid.is_point(frequency, origin, step) { frequency == origin + steps.count * step }
 }
 
+// A sync point is within the limit exactly when the one just below the center is, or the one above.
+proof fn findable_means_near(center: Hertz, rasters: Rasters) {
+  about is_findable(center, rasters)
+  claim if rasters.sync_limit is some(limit) {
+    is_findable(center, rasters)
+      == grid.is_near(center, rasters.sync_origin else rasters.origin, rasters.sync_step, limit)
+  }
+
+  below = center - (center - (rasters.sync_origin else rasters.origin)).floor_mod(rasters.sync_step)
+  prove is_sync_point(below, rasters) and is_sync_point(below + rasters.sync_step, rasters)
+  prove every point in below + 1..below + rasters.sync_step { not is_sync_point(point, rasters) }
+}
+
 // A carrier fits in one run exactly when each hertz of it is in a block, for a table of any size.
 proof fn one_run_means_all_licensed(
   joined: [Block],
