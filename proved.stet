@@ -6,7 +6,9 @@ must be proved  // raster.stet's line doesn't reach this file.
 
 import ./edges
 import ./grid
-import ./raster { Answer, Block, Channel, Edge, Hertz, Licenses, Rasters, Verdict }
+import ./raster {
+  Answer, Block, Channel, Direction, Edge, Found, Hertz, Licenses, Rasters, Verdict,
+}
 import ./runs
 
 part proofs/lemmas
@@ -201,6 +203,80 @@ fn load_then_list<n>(
   licenses.legal_centers(channel, rasters, from, to)
 }
 
+spec fn is_toward(center: Hertz, wanted: Hertz, direction: Direction) -> Bool {
+  match direction {
+    :up => center >= wanted
+    :down => center <= wanted
+    :either => true
+  }
+}
+
+spec fn distance(a: Hertz, b: Hertz) -> Int { max(a, b) - min(a, b) }
+
+// Loads a table and searches a band, as a radio does after a rejection.
+fn load_then_search<n>(
+  blocks: [Block],
+  wanted: Hertz,
+  channel: Channel,
+  rasters: Rasters,
+  from: Hertz,
+  to: Hertz,
+  direction: Direction,
+) -> Found? {
+  claim never panics
+  claim terminates
+  claim fails == (blocks.size > n or has_shared_hertz(blocks))
+
+  // The radio is never steered out of its band, the wrong way, onto anyone else's spectrum, or to
+  // where handsets can't find it.
+  claim if succeeds and result is some(found) {
+    from <= found.center <= to
+      and is_toward(found.center, wanted, direction)
+      and is_allowed(blocks, found.center, channel, rasters)
+  }
+
+  // If any center would do, one is found. No other is nearer, or as near and lower.
+  claim if succeeds {
+    every other: Hertz {
+      if from <= other <= to
+          and is_toward(other, wanted, direction)
+          and is_allowed(blocks, other, channel, rasters) {
+        result is some(found)
+          and distance(found.center, wanted) <= distance(other, wanted)
+          and (distance(found.center, wanted) < distance(other, wanted) or found.center <= other)
+      }
+    }
+  }
+
+  licenses = Licenses<n>.load(blocks)
+  prove every center: Hertz {
+    raster.is_legal(center, channel, rasters, licenses.runs())
+      == is_allowed(blocks, center, channel, rasters)
+  } by {
+    one_run_means_all_licensed(licenses.runs(), blocks, center, channel)
+  }
+
+  licenses.nearest_center(wanted, channel, rasters, from, to, direction)
+}
+
+// A check of the center that a search found accepts it, and reports the same offset.
+fn check_agrees_with_search<n>(
+  licenses: Licenses<n>,
+  wanted: Hertz,
+  channel: Channel,
+  rasters: Rasters,
+  from: Hertz,
+  to: Hertz,
+  direction: Direction,
+) -> Bool {
+  claim result
+
+  found = licenses.nearest_center(wanted, channel, rasters, from, to, direction) else return true
+  var answer = Answer {}
+  licenses.check(found.center, channel, rasters, edit answer)
+  answer.verdict is :accepted and answer.sync_offset == found.sync_offset
+}
+
 // With no sync limit, giving a sync origin, moving it or taking it away changes no verdict and no
 // planner's list.
 fn ignores_sync_origin<n>(
@@ -224,7 +300,7 @@ fn ignores_sync_origin<n>(
       == licenses.legal_centers(channel, moved, from, to)
 }
 
-// A generic function is only proved at the sizes that it's called with, so this calls the three
+// A generic function is only proved at the sizes that it's called with, so this calls the five
 // above, and through them each method of `Licenses`, at the sizes that a radio is likely to have.
 // It never runs. For the other sizes, see test/sizes.sh.
 pub fn at_likely_sizes(blocks: [Block], center: Hertz, channel: Channel, rasters: Rasters) {
@@ -252,6 +328,16 @@ pub fn at_powers_of_two_up_to<n>(
 pub fn at_size<n>(blocks: [Block], center: Hertz, channel: Channel, rasters: Rasters) {
   _ = load_then_check<n>(blocks, center, channel, rasters) catch _ {}
   _ = load_then_list<n>(blocks, channel, rasters, 0, center) catch _ {}
+  _ = load_then_search<n>(blocks, center, channel, rasters, 0, center, :either) catch _ {}
+  _ = check_agrees_with_search<n>(
+    Licenses<n>.load(blocks),
+    center,
+    channel,
+    rasters,
+    0,
+    center,
+    :either,
+  ) catch _ {}
   _ = ignores_sync_origin<n>(
     Licenses<n>.load(blocks),
     center,
