@@ -1,6 +1,6 @@
 // Times the slowest searches that we know of, and exits with 1 if one in a table of 8 blocks takes
 // a millisecond. test/speed.sh runs it.
-import raster { Block, Channel, Hertz, Licenses, Rasters }
+import raster { Answer, Block, Channel, Hertz, Licenses, Rasters }
 import extra/timing
 
 const top = Int.max_value()
@@ -38,6 +38,12 @@ fn main() -> u8 {
   options = timing.Options { time_per_case: 100ms, rounds: 20 }
 
   limited = timing.run(options, (edit bench) => {
+    bench.time("rare, check", rares, rasters => {
+      var answer = Answer {}
+      one_run.check(500_000_007_500_000_028, thin, rasters, edit answer)
+      answer
+    })
+
     bench.time("rare, up", rares, rasters => one_run.nearest_center(0, thin, rasters, 0, top, :up))
     bench.time(
       "rare, down",

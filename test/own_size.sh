@@ -13,8 +13,8 @@ missed=0
 expect_found() {
   cd "$(mktemp -d "$scratch/XXXXXX")"
   mkdir planted caller caller/src
-  cp "$package"/*.stet planted
-  rm planted/proved.stet  # A caller's proof doesn't use it.
+  cp -R "$package"/*.stet "$package/proofs" planted
+  rm planted/proved.stet planted/proofs/lemmas.stet  # A caller's proof doesn't use them.
   sed "$3" "$package/raster.stet" > planted/raster.stet
   if cmp -s "$package/raster.stet" planted/raster.stet; then
     echo "The bug that $1 no longer fits raster.stet. Update this script."
