@@ -91,6 +91,7 @@ fn push_usable(
 
   var from = low
   while sync.lowest(origin, step, limit, from, high) is some(next) {
+    decreases high - from
     invariant every center: Hertz {
       found.has(center)
         == ((old found).has(center)
