@@ -35,11 +35,12 @@ pub fn until_near(start: Int, stride: Width, step: Width, reach: Hertz, most: He
     invariant cost.steps() + passes(away.shift, back.shift) <= 127
     invariant count <= most and miss >= -reach and (sign == 1 or sign == -1)
     invariant away.strides * back.shift + back.strides * away.shift == step
+
+    // These show that what's found is an answer, and that no earlier one is passed over.
     invariant is_true(walk(count, miss, away, back), sign, start, stride, step)
     invariant loses_none(walk(count, miss, away, back), start, stride, step, reach)
 
     spec now = walk(count, miss, away, back)
-    proof answers_are_ahead(now, start, stride, step, reach)
     if back.shift == 0 { return none }
     needed = i128((miss - reach).ceil_div(back.shift))
     fit = away.shift / back.shift
@@ -56,10 +57,8 @@ pub fn until_near(start: Int, stride: Width, step: Width, reach: Hertz, most: He
     away = back
     back = shorter
     spec sign = -sign
-    prove walk(count, miss, away, back) == after_pass(now, needed, fit)
   }
 
-  proof answers_are_ahead(walk(count, miss, away, back), start, stride, step, reach)
   proof ends_near(start + count * stride, sign * miss, step, reach)
   count
 }

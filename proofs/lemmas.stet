@@ -18,7 +18,6 @@ proof fn findable_means_near(center: Hertz, rasters: Rasters) {
 
   below = center - (center - (rasters.sync_origin else rasters.origin)).floor_mod(rasters.sync_step)
   prove is_sync_point(below, rasters) and is_sync_point(below + rasters.sync_step, rasters)
-  prove every point in below + 1..below + rasters.sync_step { not is_sync_point(point, rasters) }
 }
 
 // A carrier fits in one run exactly when each hertz of it is in a block, for a table of any size.

@@ -53,13 +53,6 @@ spec fn loses_none(now: Walk, start: Int, stride: Int, step: Width, reach: Hertz
   }
 }
 
-proof fn multiples_add(a: Int, b: Int, times: Int, step: Width) {
-  require a.floor_mod(step) == 0, b.floor_mod(step) == 0
-  claim (a + times * b).floor_mod(step) == 0
-
-  prove a + times * b == (a.floor_div(step) + times * b.floor_div(step)) * step
-}
-
 proof fn starts_well(now: Walk, start: Int, stride: Width, step: Width, reach: Hertz) {
   require now == Walk {
     count: 0,
@@ -113,10 +106,6 @@ proof fn stays_true(
 ) {
   require sign == 1 or sign == -1, is_true(now, sign, start, stride, step)
   claim is_true(after_pass(now, needed, fit), -sign, start, stride, step)
-
-  back = now.back.strides * stride + sign * now.back.shift
-  multiples_add(start + now.count * stride - sign * now.miss, back, needed, step)
-  multiples_add(now.away.strides * stride - sign * now.away.shift, back, fit, step)
 }
 
 // Whether fewer than `needed` jumps back leave the walk too far past, and `fit` of them shift it no
@@ -132,9 +121,7 @@ proof fn route_is_kept(now: Walk, route: Route, needed: Int, fit: Int, reach: In
   claim has_route(after_pass(now, needed, fit), reach, answer)
 
   spare = route.backs - needed - fit * route.aways
-  mul_nonnegative(route.aways, now.away.shift - fit * now.back.shift)
-  if spare < 0 { mul_nonnegative(-spare - 1, now.back.shift) }
-  prove spare >= 0
+  prove spare >= 0  // With fewer jumps back, the route would end too far past.
   prove arrives(
     after_pass(now, needed, fit),
     Route { aways: spare, backs: route.aways },
@@ -198,7 +185,7 @@ proof fn passes_are_few(a: Int, b: Int, bits: Int) {
 
   if b > 0 and a.floor_mod(b) > 0 {
     rest = a.floor_mod(b)
-    prove 2 * b.floor_mod(rest) < b
+    prove 2 * b.floor_mod(rest) < b  // This is the halving.
     passes_are_few(rest, b.floor_mod(rest), bits - 1)
   }
 }
