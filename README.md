@@ -1,6 +1,6 @@
 # raster
 
-A package that a radio's tuning loop calls on each retune, to decide whether a carrier is on the channel raster and inside the operator's licensed spectrum. A check never touches the heap. Planning tools use the same package to list every legal center in a band.
+A package that a radio's tuning loop calls on each retune, to decide whether a carrier is on the channel raster and inside the operator's licensed spectrum. After a rejection, a search finds the nearest center that works. Neither touches the heap. Planning tools use the same package to list every legal center in a band.
 
 Add it to a program with `stet add PATH/TO/THIS/FOLDER radio/raster`. All frequencies are whole hertz.
 
@@ -31,6 +31,19 @@ fn main() {
   licenses.check(3420 * mhz, channel, shifted, edit answer)
   Console.print("{answer.sync_offset} Hz from a sync point")  // 150000 Hz from a sync point
 
+  // Handsets only look this close to a sync point, so 3420 MHz is now turned away.
+  strict = Rasters { ..rasters, sync_limit: 300_000 }
+  licenses.check(3420 * mhz, channel, strict, edit answer)
+  if answer.verdict is not :accepted {
+    Console.print("{answer.verdict}")  // too_far_from_sync
+
+    // Steer to the nearest center that works, in a band that the radio can tune.
+    match licenses.nearest_center(3420 * mhz, channel, strict, 3300 * mhz, 3800 * mhz, :either) {
+      some(found) => Console.print("tune to {found.center} Hz")  // tune to 3415000000 Hz
+      none => Console.print("no center works")
+    }
+  }
+
   // Offline. This prints [3415000000, 3420000000, 3425000000].
   Console.print("{licenses.legal_centers(channel, rasters, 3300 * mhz, 3800 * mhz)}")
 }
@@ -43,33 +56,42 @@ A check writes the sync offset, and one of these verdicts. The rules are tried f
 | `:off_raster` | The center isn't a whole number of channel steps from `origin`. |
 | `:unlicensed_edge(edge)` | That guard-widened edge, `:lower` or `:upper`, isn't in any block. |
 | `:crosses_gap(edge)` | Both edges are in blocks, but a gap cuts that one off from the center. |
+| `:too_far_from_sync` | A `sync_limit` is given, and the sync offset is more than it. |
 | `:accepted` | No rule failed. |
 
 - `channel.edge(edge, center)` gives the offending edge's frequency.
 - `load` takes blocks in any order, and uses no heap either. It fails with `:too_many_blocks` or `:overlapping_block(index)`.
 - **Blocks only touch if one's `high` equals the next one's `low`.** Blocks written 100 to 199 and 200 to 299 are one hertz apart, so they load without complaint, and a carrier across them is turned away. If your license means them to touch, write 100 to 200 and 200 to 299.
-- A negative frequency or guard, a bandwidth or step of zero, or a block whose `low` isn't below its `high` is a caller's mistake, and panics where the value is made. Test numbers from outside with `Hertz.of(n)`, `Width.of(n)` and `low < high`.
-- The sync points are `sync_origin` and every whole number of sync steps above and below it. It can be any frequency from 0 Hz up, on the channel raster or not. If it's left out or `none`, they count from `origin`. The offset is measured from the carrier's center, and never rejects a carrier.
-- Handle a bad number before you give it as a sync origin, as in `sync_origin: Hertz.of(n) else fail …`. A bare `Hertz.of(n)` is `none` for a negative number, which would count as giving no sync origin.
+- A negative frequency, guard or sync limit, a bandwidth or step of zero, or a block whose `low` isn't below its `high` is a caller's mistake, and panics where the value is made. Test numbers from outside with `Hertz.of(n)`, `Width.of(n)` and `low < high`.
+- The sync points are `sync_origin` and every whole number of sync steps above and below it. It can be any frequency from 0 Hz up, on the channel raster or not. If it's left out or `none`, they count from `origin`. The offset is measured from the carrier's center.
+- `sync_limit` is the largest sync offset that a check, a list or a search allows. A limit of 0 allows only the sync points themselves. If it's left out or `none`, the offset never rejects a carrier.
+- Handle a bad number before you give it as a sync origin or a sync limit, as in `sync_limit: Hertz.of(n) else fail …`. A bare `Hertz.of(n)` is `none` for a negative number, which would count as giving no sync origin, or no limit.
+
+`nearest_center(wanted, channel, rasters, from, to, direction)` returns a `Found`, with a `center` and its `sync_offset`, or `none` if no center works.
+- The direction is `:up` (at or above `wanted`), `:down` (at or below) or `:either`. Of two centers that are equally near, the lower wins.
+- `from` and `to` are a band, as for a list. It limits centers, includes both ends, and is empty if it's backward.
+- `wanted` may be off the raster, unlicensed or outside the band. The answer may be in any run, however far away, so use the band to say how far the radio may go.
 
 demo/main.stet shows each verdict. Build it with `stet build demo/main.stet -o tmp/demo`, and run `tmp/demo`.
 
 ## What's proved
-proved.stet states the rules from loading through to the answer, about the blocks as they were given. The claims about the heap are in raster.stet.
+proved.stet states the rules from loading through to the answer, about the blocks as they were given. The claims about the heap and about a search's steps are in raster.stet.
 
-- A carrier is accepted exactly when its center is a whole number of steps from the channel raster's origin, and every hertz of it and its guards is in one of the blocks that were loaded. So a gap of even one hertz is never bridged, and a legal carrier is never turned away.
+- A carrier is accepted exactly when its center is a whole number of steps from the channel raster's origin, every hertz of it and its guards is in one of the blocks that were loaded, and its sync offset is within the sync limit, if one is given. So a gap of even one hertz is never bridged, and a legal carrier is never turned away.
 - A rejection names the first rule that failed, and the edge, as in the table above. `channel.edge` gives that edge's frequency, rounded outward to a whole hertz.
 - The sync offset is the distance to the nearest sync point, and is at most half a sync step. The points count from the sync origin if one is given, and otherwise from the channel raster's origin.
-- Giving a sync origin, or changing it, changes no verdict and no band's list.
+- With no sync limit, giving a sync origin, or changing it, changes no verdict and no band's list.
 - A band's list has exactly the centers in it that a check accepts, in rising order with no repeats.
+- A search gives only a center in its band and direction that a check accepts, with the offset that the check reports. No other such center is nearer, or as near and lower. It finds none only when there is none.
+- A search takes at most 260 steps for each run, and 140 more, whatever the numbers. A step is about one pass of a loop, as Stet counts them.
 - Loading fails exactly when there are too many blocks or two of them overlap. The error is `:too_many_blocks` whenever there are too many, and otherwise has the index of the first block that overlaps an earlier one.
-- Checking and loading never allocate or free.
-- Checking, loading and listing never panic, and always end.
+- Checking, searching and loading never allocate or free.
+- Checking, searching, loading and listing never panic, and always end.
 
 ### Where the proofs stop
-- **Table sizes.** The functions that join blocks, decide a retune and list centers are proved for any number of blocks. But Stet proves the methods of `Licenses<n>`, and so the list above, one size at a time. That's done for **n from 0 to 64, and each power of two up to 65,536.** At other sizes it rests on each method only passing its table to those functions, which test/sizes.sh checks by reading the source. To prove the whole list at another size, add a call such as `at_size<100>(…)` to `at_likely_sizes` in proved.stet, and run `stet prove` in this folder.
-- **Memory.** The proofs assume that it doesn't run out, as it could when a huge band is listed. That includes the stack: a table takes 16 bytes for each block that it has room for, and loading may need that much stack, even if you keep the table elsewhere. The proofs also assume the claims of Stet's standard library.
-- **Your build.** The claims about the heap are checked on this package's own native build. To have them checked on yours, load and check through two functions like these, and run `stet prove`. That also proves, at your own size, which carriers a loaded table accepts. It takes both functions, since one ties the table to your blocks, and the other ties the verdict to the table.
+- **Table sizes.** The functions that join blocks, decide a retune, search and list centers are proved for any number of blocks. But Stet proves the methods of `Licenses<n>`, and so the list above, one size at a time. That's done for **n from 0 to 64, and each power of two up to 65,536.** At other sizes it rests on each method only passing its table to those functions, which test/sizes.sh checks by reading the source. To prove the whole list at another size, add a call such as `at_size<100>(…)` to `at_likely_sizes` in proved.stet, and run `stet prove` in this folder.
+- **Memory.** The proofs assume that it doesn't run out, as it could when a huge band is listed. That includes the stack: a table takes 16 bytes for each block that it has room for, and loading may need that much stack, even if you keep the table elsewhere. The proofs also assume the claims of Stet's standard library, and its model of steps.
+- **Your build.** The claims about the heap are checked on this package's own native build. To have them checked on yours, load and check through two functions like these, and run `stet prove`. That also proves, at your own size, which carriers a loaded table accepts. It takes both functions, since one ties the table to your blocks, and the other ties the verdict to the table. If you search, do that through a function with the same two claims about the heap.
 
 ```stet
 pub fn load(blocks: [Block]) -> Licenses<100> {
@@ -96,10 +118,10 @@ pub fn retune(
 ```
 
 ## What's checked at run time
-A negative frequency (a sync origin included) or guard, a bandwidth or step of zero, and an empty or backward block panic in the caller's code, before the package sees them. test/misuse.sh tries each, and the nearest value that's allowed.
+A negative frequency (a sync origin included), guard or sync limit, a bandwidth or step of zero, and an empty or backward block panic in the caller's code, before the package sees them. test/misuse.sh tries each, and the nearest value that's allowed.
 
 ## What's only tested
-The text of a load error, and that a new `Answer` says `:unchecked`. The tests also compare checks and lists with a slow model, try the largest numbers and a table of 4,096 blocks, and run this page's examples from another project (test/readme.sh). test/own_size.sh plants bugs at size 100, and expects the proof of `load` and `retune` above to find them.
+The text of a load error, that a new `Answer` says `:unchecked`, and the times: that a search of 8 blocks takes under a millisecond (test/speed.sh), and that a list's time doesn't grow with the centers that a limit rules out. The tests also compare checks, lists and searches with a slow model, try the largest numbers and a table of 4,096 blocks, and run this page's examples from another project (test/readme.sh). test/own_size.sh plants bugs at size 100, and expects the proof of `load` and `retune` above to find them.
 
 To check a change, run `stet prove --thorough` and then `stet test --thorough --scripts`. It takes both, since only a release enforces the `must` lines, and test/release.sh runs one. Those lines rule out a claim that's merely tested, and a panic or an endless loop anywhere in the package.
 
@@ -111,3 +133,13 @@ A check is two divisions and at most two binary searches. Loading is quadratic a
 | 8 | 30 to 45 ns | 0.2 µs | 2 ns |
 | 64 | 35 to 55 ns | 2.4 µs | 2 ns |
 | 4,096 | 60 to 90 ns | 3.2 ms | 2 ns |
+
+A sync limit adds one comparison to a check. A search or a list never visits the centers that a limit rules out, but works out the next one that it allows, in the manner of Euclid's algorithm. A list with a limit takes about 30 ns for each center, and up to about 0.5 µs with the most awkward steps.
+
+A search usually looks at one or two runs. At worst it looks at every run in the band and finds nothing, with steps that are large neighboring Fibonacci numbers. That's the slowest case that we know of, and bench/worst.stet times it. In a large table, a narrow band keeps the worst time down.
+
+| Blocks | A usual search, with no limit | With a limit | At worst |
+|-|-|-|-|
+| 8 | 55 ns | 100 ns | 4 µs |
+| 64 | 75 ns | 130 ns | 25 µs |
+| 4,096 | 115 ns | 190 ns | 1.3 ms |

@@ -17,5 +17,7 @@ stet run src/main.stet > printed
 diff - printed <<'EXPECTED'
 480000 Hz from a sync point
 150000 Hz from a sync point
+too_far_from_sync
+tune to 3415000000 Hz
 [3415000000, 3420000000, 3425000000]
 EXPECTED
