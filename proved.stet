@@ -91,6 +91,19 @@ spec fn is_findable(center: Hertz, rasters: Rasters) -> Bool {
   any point in center - limit..=center + limit { is_sync_point(point, rasters) }
 }
 
+// The first of README.md's rules that a carrier breaks.
+spec fn first_verdict(
+  blocks: [Block],
+  center: Hertz,
+  channel: Channel,
+  rasters: Rasters,
+) -> Verdict {
+  if not is_whole_steps(center, rasters.origin, rasters.channel_step) { return :off_raster }
+  verdict = edge_verdict(blocks, center, channel)
+  if verdict is not :accepted { return verdict }
+  if is_findable(center, rasters) { :accepted } else { :too_far_from_sync }
+}
+
 // The terms on which a carrier is accepted, listed or found.
 spec fn is_allowed(blocks: [Block], center: Hertz, channel: Channel, rasters: Rasters) -> Bool {
   is_whole_steps(center, rasters.origin, rasters.channel_step)
@@ -134,15 +147,7 @@ fn load_then_check<n>(
 
   // A rejection names the first rule that failed, and the edge that failed it.
   claim if succeeds {
-    result.verdict
-      == if not is_whole_steps(center, rasters.origin, rasters.channel_step) {
-        :off_raster
-      } else if edge_verdict(blocks, center, channel) is not :accepted
-          or is_findable(center, rasters) {
-            edge_verdict(blocks, center, channel)
-          } else {
-            :too_far_from_sync
-          }
+    result.verdict == first_verdict(blocks, center, channel, rasters)
   }
 
   // Some sync point is exactly this far away, and none is nearer.
