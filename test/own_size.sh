@@ -25,7 +25,8 @@ expect_found() {
   cp "$package/package.stet" .
   stet add ../planted radio/raster > printed 2>&1 || { cat printed; exit 1; }
   awk '/^```/ { inside = /stet/; if (!inside) print ""; next } inside' "$package/README.md" > src/main.stet
-  if stet prove > printed 2>&1 || ! grep -q "$2" printed; then
+  # Without -v, a slow run stops at an example that breaks the caller's claim, and names no method.
+  if stet prove -v > printed 2>&1 || ! grep -q "$2" printed; then
     echo "The caller's proof missed a bug that $1. It ended with: $(tail -n 1 printed)"
     missed=1
   fi
@@ -35,8 +36,8 @@ expect_found() {
 in_load() { printf '/^  run_count = runs.join(/a\\\n  if n == 100 { %s }\n' "$1"; }
 in_check() { printf '/^  answer = decide(/a\\\n  if n == 100 { %s }\n' "$1"; }
 
-load_unproved='This is for `Licenses.load<100>`'
-check_unproved='This is for `Licenses.check<100>`'
+load_unproved='this is for `Licenses.load<100>`'
+check_unproved='this is for `Licenses.check<100>`'
 
 # A verdict can be wrong in either direction, by the fault of either call.
 expect_found "licenses everything below the first run" "$load_unproved" \
