@@ -75,7 +75,7 @@ A check writes the sync offset, and one of these verdicts. The rules are tried f
 demo/main.stet shows each verdict. Build it with `stet build demo/main.stet -o tmp/demo`, and run `tmp/demo`.
 
 ## What's proved
-proved.stet states the rules from loading through to the answer, about the blocks as they were given. The claims about the heap and about a search's steps are in raster.stet.
+proved.stet states the rules from loading through to the answer, about the blocks as they were given. The claims about the heap are in raster.stet.
 
 - A carrier is accepted exactly when its center is a whole number of steps from the channel raster's origin, every hertz of it and its guards is in one of the blocks that were loaded, and its sync offset is within the sync limit, if one is given. So a gap of even one hertz is never bridged, and a legal carrier is never turned away.
 - A rejection names the first rule that failed, and the edge, as in the table above. `channel.edge` gives that edge's frequency, rounded outward to a whole hertz.
@@ -83,14 +83,13 @@ proved.stet states the rules from loading through to the answer, about the block
 - With no sync limit, giving a sync origin, or changing it, changes no verdict and no band's list.
 - A band's list has exactly the centers in it that a check accepts, in rising order with no repeats.
 - A search gives only a center in its band and direction that a check accepts, with the offset that the check reports. No other such center is nearer, or as near and lower. It finds none only when there is none.
-- A search takes at most 260 steps for each run, and 140 more, whatever the numbers. A step is about one pass of a loop, as Stet counts them.
 - Loading fails exactly when there are too many blocks or two of them overlap. The error is `:too_many_blocks` whenever there are too many, and otherwise has the index of the first block that overlaps an earlier one.
 - Checking, searching and loading never allocate or free.
 - Checking, searching, loading and listing never panic, and always end.
 
 ### Where the proofs stop
 - **Table sizes.** The functions that join blocks, decide a retune, search and list centers are proved for any number of blocks. But Stet proves the methods of `Licenses<n>`, and so the list above, one size at a time. That's done for **n from 0 to 64, and each power of two up to 65,536.** At other sizes it rests on each method only passing its table to those functions, which test/sizes.sh checks by reading the source. To prove the whole list at another size, add a call such as `at_size<100>(…)` to `at_likely_sizes` in proved.stet, and run `stet prove` in this folder.
-- **Memory.** The proofs assume that it doesn't run out, as it could when a huge band is listed. That includes the stack: a table takes 16 bytes for each block that it has room for, and loading may need that much stack, even if you keep the table elsewhere. The proofs also assume the claims of Stet's standard library, and its model of steps.
+- **Memory.** The proofs assume that it doesn't run out, as it could when a huge band is listed. That includes the stack: a table takes 16 bytes for each block that it has room for, and loading may need that much stack, even if you keep the table elsewhere. The proofs also assume the claims of Stet's standard library.
 - **Your build.** The claims about the heap are checked on this package's own native build. To have them checked on yours, load and check through two functions like these, and run `stet prove`. That also proves, at your own size, which carriers a loaded table accepts. It takes both functions, since one ties the table to your blocks, and the other ties the verdict to the table. If you search, do that through a function with the same two claims about the heap.
 
 ```stet

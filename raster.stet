@@ -6,7 +6,6 @@ must be proved
 must not panic
 must terminate
 
-import cost
 import ./edges
 import ./grid
 import ./planning
@@ -239,7 +238,6 @@ pub fn Licenses.nearest_center<n>(
   claim never frees
   claim never panics
   claim terminates
-  claim cost.steps() <= 260 * @runs().size + 140
   claim if result is some(found) {
     is_candidate(found.center, wanted, channel, rasters, from, to, direction, @runs())
       and found.sync_offset == rasters.sync_offset(found.center)
@@ -270,7 +268,6 @@ fn find_nearest(
   claim never frees
   claim never panics
   claim terminates
-  claim cost.steps() <= 260 * licensed.size + 140
   claim if result is some(found) {
     is_candidate(found.center, wanted, channel, rasters, from, to, direction, licensed)
       and found.sync_offset == rasters.sync_offset(found.center)

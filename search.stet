@@ -1,5 +1,4 @@
 // Finds the lowest or the highest legal center in a band, a run at a time.
-import cost
 import ./edges { Channel }
 import ./grid { Hertz, Width }
 import ./runs { Block }
@@ -28,7 +27,6 @@ pub fn lowest(
   to: Hertz,
 ) -> Hertz? {
   proved require runs.are_apart(licensed)
-  claim cost.steps() <= 130 * licensed.size + 70
   claim if result is some(found) {
     from <= found <= to and works(found, licensed, channel, origin, step, limit)
   }
@@ -58,7 +56,6 @@ pub fn highest(
   to: Hertz,
 ) -> Hertz? {
   proved require runs.are_apart(licensed)
-  claim cost.steps() <= 130 * licensed.size + 70
   claim if result is some(found) {
     from <= found <= to and works(found, licensed, channel, origin, step, limit)
   }

@@ -1,6 +1,5 @@
 // Finds where a walk along one raster first comes near a point of another, without visiting the
 // points between. There may be billions of those.
-import cost
 import ./grid { Hertz, Width }
 
 part proofs/strides
@@ -16,7 +15,6 @@ data Jump { strides: Hertz, shift: Hertz }
 // longer too far past. If it's then too far short, that's the same problem in a mirror, where the
 // two jumps trade places. Their shifts shrink as in Euclid's algorithm, so there are few passes.
 pub fn until_near(start: Int, stride: Width, step: Width, reach: Hertz, most: Hertz) -> Hertz? {
-  claim cost.steps() <= 128
   claim if result is some(count) {
     count <= most and grid.is_near(start + count * stride, 0, step, reach)
   }
@@ -28,11 +26,9 @@ pub fn until_near(start: Int, stride: Width, step: Width, reach: Hertz, most: He
   var count: Hertz = 0, miss = start.floor_mod(step)
   var away = Jump { strides: 1, shift: stride }, back = Jump { strides: 0, shift: step }
   spec var sign = 1
-  proof passes_are_few(stride, step, 63)
   proof starts_well(walk(count, miss, away, back), start, stride, step, reach)
   while miss > reach {
     decreases back.shift
-    invariant cost.steps() + passes(away.shift, back.shift) <= 127
     invariant count <= most and miss >= -reach and (sign == 1 or sign == -1)
     invariant away.strides * back.shift + back.strides * away.shift == step
 

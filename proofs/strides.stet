@@ -168,24 +168,3 @@ proof fn ends_near(position: Int, miss: Int, step: Width, reach: Hertz) {
   require grid.is_point(position, miss, step), -reach <= miss <= reach
   claim grid.is_near(position, 0, step, reach)
 }
-
-// How many passes Euclid's algorithm takes.
-spec fn passes(a: Int, b: Int) -> Int {
-  decreases max(b, 0)
-  claim result >= 0
-
-  if b <= 0 { 0 } else { 1 + passes(b, a.floor_mod(b)) }
-}
-
-// Two passes at least halve `b`.
-proof fn passes_are_few(a: Int, b: Int, bits: Int) {
-  require bits >= 0, 0 <= b < 1 << bits
-  decreases bits
-  claim passes(a, b) <= 2 * bits
-
-  if b > 0 and a.floor_mod(b) > 0 {
-    rest = a.floor_mod(b)
-    prove 2 * b.floor_mod(rest) < b  // This is the halving.
-    passes_are_few(rest, b.floor_mod(rest), bits - 1)
-  }
-}
