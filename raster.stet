@@ -196,8 +196,9 @@ pub fn Licenses.legal_centers<n>(
 // Where a search looks. Each direction includes the wanted frequency itself.
 pub type Direction = up | down | either
 
-// A center that a check accepts, and the sync offset that the check reports.
-pub data Found { center: Hertz, sync_offset: Hertz }
+// A center that a check accepts, and the sync offset that the check reports. It's a fallback if
+// the search found nothing, and gave the home center instead.
+pub data Found { center: Hertz, sync_offset: Hertz, is_fallback: Bool = false }
 
 // Whether a search may give this center: it's legal, in the band and in the right direction.
 pub spec fn is_candidate(
@@ -223,8 +224,9 @@ pub spec fn is_as_good(center: Hertz, other: Hertz, wanted: Hertz) -> Bool {
 }
 
 // Finds the center from `from` to `to` inclusive that `check` would accept and that's nearest the
-// wanted frequency, or none if there isn't one in that direction. Of two that are equally near, it
-// gives the lower. Like a check, it's for the tuning loop.
+// wanted frequency in that direction. Of two that are equally near, it gives the lower. If there
+// isn't one, it falls back on `home`, wherever that is, so long as `check` would accept it.
+// Otherwise it gives none. Like a check, it's for the tuning loop.
 pub fn Licenses.nearest_center<n>(
   self,
   wanted: Hertz,
@@ -233,23 +235,28 @@ pub fn Licenses.nearest_center<n>(
   from: Hertz,
   to: Hertz,
   direction: Direction,
+  home: Hertz? = none,
 ) -> Found? {
   claim never allocates
   claim never frees
   claim never panics
   claim terminates
-  claim if result is some(found) {
-    is_candidate(found.center, wanted, channel, rasters, from, to, direction, @runs())
-      and found.sync_offset == rasters.sync_offset(found.center)
+  claim if result is some(found) { found.sync_offset == rasters.sync_offset(found.center) }
+  claim match result {
+    some(found) if found.is_fallback =>
+      home == found.center and is_legal(found.center, channel, rasters, @runs())
+    some(found) =>
+      is_candidate(found.center, wanted, channel, rasters, from, to, direction, @runs())
+    none => not (home is some(given) and is_legal(given, channel, rasters, @runs()))
   }
 
   claim every other: Hertz {
     if is_candidate(other, wanted, channel, rasters, from, to, direction, @runs()) {
-      result is some(found) and is_as_good(found.center, other, wanted)
+      result is some(found) and not found.is_fallback and is_as_good(found.center, other, wanted)
     }
   }
 
-  find_nearest(@runs(), wanted, channel, rasters, from, to, direction)
+  find_nearest(@runs(), wanted, channel, rasters, from, to, direction, home)
 }
 
 // All the work of a search. It takes a slice, so that its claims are proved for a table of any
@@ -262,20 +269,25 @@ fn find_nearest(
   from: Hertz,
   to: Hertz,
   direction: Direction,
+  home: Hertz?,
 ) -> Found? {
   proved require runs.are_apart(licensed)
   claim never allocates
   claim never frees
   claim never panics
   claim terminates
-  claim if result is some(found) {
-    is_candidate(found.center, wanted, channel, rasters, from, to, direction, licensed)
-      and found.sync_offset == rasters.sync_offset(found.center)
+  claim if result is some(found) { found.sync_offset == rasters.sync_offset(found.center) }
+  claim match result {
+    some(found) if found.is_fallback =>
+      home == found.center and is_legal(found.center, channel, rasters, licensed)
+    some(found) =>
+      is_candidate(found.center, wanted, channel, rasters, from, to, direction, licensed)
+    none => not (home is some(given) and is_legal(given, channel, rasters, licensed))
   }
 
   claim every other: Hertz {
     if is_candidate(other, wanted, channel, rasters, from, to, direction, licensed) {
-      result is some(found) and is_as_good(found.center, other, wanted)
+      result is some(found) and not found.is_fallback and is_as_good(found.center, other, wanted)
     }
   }
 
@@ -292,8 +304,18 @@ fn find_nearest(
   center = if below is some(low) and above is some(high) {
     if wanted - low <= high - wanted { low } else { high }
   } else {
-    try (below else above)
+    (below else above) else return fall_back(licensed, try home, channel, rasters)
   }
 
   Found { center, sync_offset: rasters.sync_offset(center) }
+}
+
+// The licenses, the channel or the rasters may have changed since the home center was chosen, so it
+// has to pass a check like any other center.
+fn fall_back(licensed: [Block], home: Hertz, channel: Channel, rasters: Rasters) -> Found? {
+  proved require runs.are_apart(licensed)
+
+  answer = decide(licensed, home, channel, rasters)
+  if answer.verdict is not :accepted { return none }
+  Found { center: home, sync_offset: answer.sync_offset, is_fallback: true }
 }

@@ -44,6 +44,7 @@ fn main() {
   _ = licenses.legal_centers(channel, rasters, number("from", 100), number("to", 200))
   (from, to) = (number("search_from", 100), number("search_to", 200))
   _ = licenses.nearest_center(number("wanted", 150), channel, rasters, from, to, :either)
+  _ = licenses.nearest_center(150, channel, rasters, from, to, :either, home: number("home", 150))
   Console.print("finished")
 }
 STET
@@ -67,7 +68,7 @@ expect_limit() {
 }
 
 for name in low lower_guard upper_guard origin sync_origin sync_limit center from to \
-  wanted search_from search_to; do
+  wanted search_from search_to home; do
   expect_limit $name 0 -1
 done
 for name in bandwidth channel_step sync_step; do expect_limit $name 1 0 -1; done

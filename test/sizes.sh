@@ -32,7 +32,7 @@ planning.centers(
   from,
   to,
 )
-find_nearest(@runs(), wanted, channel, rasters, from, to, direction)'
+find_nearest(@runs(), wanted, channel, rasters, from, to, direction, home)'
 
 if [ "$(generic_code)" != "$expected" ]; then
   printf 'The generic code in raster.stet was:\n%s\n\nIt is now:\n%s\n\n' "$expected" "$(generic_code)"

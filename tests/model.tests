@@ -74,11 +74,19 @@ fn model_nearest(legal: [Hertz], wanted: Hertz, direction: Direction) -> Hertz? 
   ahead.min_by(center => (center - wanted).abs())
 }
 
+// A home center only counts if a check accepts it. The band and the direction have no say in that.
+fn model_fallback(blocks: [Block], home: Hertz, channel: Channel, rasters: Rasters) -> Found? {
+  if model_verdict(blocks, home, channel, rasters) is not :accepted { return none }
+  sync_offset = distance_to_point(home, rasters.sync_origin else rasters.origin, rasters.sync_step)
+  Found { center: home, sync_offset, is_fallback: true }
+}
+
 test "checks, lists and searches agree with the model" (
   pieces: [Piece; 6],
   setup: Setup,
   from: Spot,
   to: Spot,
+  wanted_with_home: Spot,
 ) {
   blocks = lay_out(pieces)
   licenses = Licenses<6>.load(blocks)
@@ -115,6 +123,15 @@ test "checks, lists and searches agree with the model" (
           center,
           sync_offset: distance_to_point(center, sync_origin, rasters.sync_step),
         })
+    }
+  }
+
+  // Those were the answers with no home center. Giving one changes only a search that found none.
+  for direction in Direction.all {
+    found = licenses.nearest_center(wanted_with_home, channel, rasters, from, to, direction)
+    for home in 0..80 {
+      expect licenses.nearest_center(wanted_with_home, channel, rasters, from, to, direction, home)
+        == (found else model_fallback(blocks, home, channel, rasters))
     }
   }
 }
