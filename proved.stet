@@ -227,26 +227,39 @@ fn load_then_search<n>(
   from: Hertz,
   to: Hertz,
   direction: Direction,
+  home: Hertz?,
 ) -> Found? {
   claim never panics
   claim terminates
   claim fails == (blocks.size > n or has_shared_hertz(blocks))
 
-  // The radio is never steered out of its band, the wrong way, onto anyone else's spectrum, or to
-  // where handsets can't find it.
+  // Whatever the home center is, the radio is never steered off the raster, onto anyone else's
+  // spectrum, or to where handsets can't find it.
+  claim if succeeds and result is some(found) { is_allowed(blocks, found.center, channel, rasters) }
+
+  // It only leaves its band or goes the wrong way to go home, and then the answer says so.
   claim if succeeds and result is some(found) {
-    from <= found.center <= to
-      and is_toward(found.center, wanted, direction)
-      and is_allowed(blocks, found.center, channel, rasters)
+    if found.is_fallback {
+      home == found.center
+    } else {
+      from <= found.center <= to and is_toward(found.center, wanted, direction)
+    }
   }
 
-  // If any center would do, one is found. No other is nearer, or as near and lower.
+  // A cell whose home center would do is never left off the air.
+  claim if succeeds and home is some(given) and is_allowed(blocks, given, channel, rasters) {
+    result is not none
+  }
+
+  // If any center in the band and direction would do, one is found, and isn't called a fallback. No
+  // other is nearer, or as near and lower.
   claim if succeeds {
     every other: Hertz {
       if from <= other <= to
           and is_toward(other, wanted, direction)
           and is_allowed(blocks, other, channel, rasters) {
         result is some(found)
+          and not found.is_fallback
           and distance(found.center, wanted) <= distance(other, wanted)
           and (distance(found.center, wanted) < distance(other, wanted) or found.center <= other)
       }
@@ -261,10 +274,11 @@ fn load_then_search<n>(
     one_run_means_all_licensed(licenses.runs(), blocks, center, channel)
   }
 
-  licenses.nearest_center(wanted, channel, rasters, from, to, direction)
+  licenses.nearest_center(wanted, channel, rasters, from, to, direction, home)
 }
 
-// A check of the center that a search found accepts it, and reports the same offset.
+// A check of the center that a search found or fell back on accepts it, and reports the same
+// offset.
 fn check_agrees_with_search<n>(
   licenses: Licenses<n>,
   wanted: Hertz,
@@ -273,13 +287,36 @@ fn check_agrees_with_search<n>(
   from: Hertz,
   to: Hertz,
   direction: Direction,
+  home: Hertz?,
 ) -> Bool {
   claim result
 
-  found = licenses.nearest_center(wanted, channel, rasters, from, to, direction) else return true
+  found =
+    licenses.nearest_center(wanted, channel, rasters, from, to, direction, home) else return true
   var answer = Answer {}
   licenses.check(found.center, channel, rasters, edit answer)
   answer.verdict is :accepted and answer.sync_offset == found.sync_offset
+}
+
+// If a search with no home center finds something, giving one changes no part of the answer.
+// Otherwise, any answer is marked as a fallback.
+fn home_comes_last<n>(
+  licenses: Licenses<n>,
+  wanted: Hertz,
+  channel: Channel,
+  rasters: Rasters,
+  from: Hertz,
+  to: Hertz,
+  direction: Direction,
+  home: Hertz,
+) -> Bool {
+  claim result
+
+  with_home = licenses.nearest_center(wanted, channel, rasters, from, to, direction, home)
+  match licenses.nearest_center(wanted, channel, rasters, from, to, direction) {
+    some(found) => with_home == found and not found.is_fallback
+    none => if with_home is some(found) { found.is_fallback } else { true }
+  }
 }
 
 // With no sync limit, giving a sync origin, moving it or taking it away changes no verdict and no
@@ -305,7 +342,7 @@ fn ignores_sync_origin<n>(
       == licenses.legal_centers(channel, moved, from, to)
 }
 
-// A generic function is only proved at the sizes that it's called with, so this calls the five
+// A generic function is only proved at the sizes that it's called with, so this calls the six
 // above, and through them each method of `Licenses`, at the sizes that a radio is likely to have.
 // It never runs. For the other sizes, see test/sizes.sh.
 pub fn at_likely_sizes(blocks: [Block], center: Hertz, channel: Channel, rasters: Rasters) {
@@ -333,7 +370,7 @@ pub fn at_powers_of_two_up_to<n>(
 pub fn at_size<n>(blocks: [Block], center: Hertz, channel: Channel, rasters: Rasters) {
   _ = load_then_check<n>(blocks, center, channel, rasters) catch _ {}
   _ = load_then_list<n>(blocks, channel, rasters, 0, center) catch _ {}
-  _ = load_then_search<n>(blocks, center, channel, rasters, 0, center, :either) catch _ {}
+  _ = load_then_search<n>(blocks, center, channel, rasters, 0, center, :either, center) catch _ {}
   _ = check_agrees_with_search<n>(
     Licenses<n>.load(blocks),
     center,
@@ -342,6 +379,17 @@ pub fn at_size<n>(blocks: [Block], center: Hertz, channel: Channel, rasters: Ras
     0,
     center,
     :either,
+    center,
+  ) catch _ {}
+  _ = home_comes_last<n>(
+    Licenses<n>.load(blocks),
+    center,
+    channel,
+    rasters,
+    0,
+    center,
+    :either,
+    center,
   ) catch _ {}
   _ = ignores_sync_origin<n>(
     Licenses<n>.load(blocks),
