@@ -1,6 +1,6 @@
 // Times the slowest searches that we know of, and exits with 1 if one in a table of 8 blocks takes
 // a millisecond. test/speed.sh runs it.
-import raster { Answer, Block, Channel, Hertz, Licenses, Rasters }
+import raster { Answer, Block, Channel, Found, Hertz, Licenses, Rasters }
 import extra/timing
 
 const top = Int.max_value()
@@ -24,6 +24,14 @@ const slowest = Rasters {
   sync_limit: 0,
 }
 
+// These meet only at 1 Hz. So a search from 2 Hz up looks at every run, and can then go home there.
+const slowest_home = Rasters { ..slowest, origin: 1 }
+
+fn fall_back<n>(licenses: Licenses<n>, rasters: Rasters) -> Found {
+  licenses.nearest_center(top / 3, thin, rasters, 2, top, :either, home: 1)
+    else panic("a check accepts this home center")
+}
+
 // Divides all the frequencies that there are into n runs.
 fn wide_runs<n>() -> Licenses<n> {
   width = top / n
@@ -35,6 +43,7 @@ fn main() -> u8 {
   (small, medium, large) = (wide_runs<8>(), wide_runs<64>(), wide_runs<4096>())
   rares = timing.inputs([rare])
   slowests = timing.inputs([slowest])
+  homes = timing.inputs([slowest_home])
   options = timing.Options { time_per_case: 100ms, rounds: 20 }
 
   limited = timing.run(options, (edit bench) => {
@@ -56,6 +65,7 @@ fn main() -> u8 {
       slowests,
       rasters => small.nearest_center(top / 3, thin, rasters, 0, top, :either),
     )
+    bench.time("fallback, 8 blocks", homes, rasters => fall_back(small, rasters))
   })
 
   larger = timing.run(options, (edit bench) => {
@@ -69,6 +79,7 @@ fn main() -> u8 {
       slowests,
       rasters => large.nearest_center(top / 3, thin, rasters, 0, top, :either),
     )
+    bench.time("fallback, 4096 blocks", homes, rasters => fall_back(large, rasters))
   })
 
   Console.print(limited.text())
