@@ -56,7 +56,8 @@ pub spec fn spans_halves(licensed: [Block], low: Int, high: Int) -> Bool {
   any run in licensed { 2 * run.low <= low and high <= 2 * run.high }
 }
 
-pub fn judge(licensed: [Block], channel: Channel, center: Hertz) -> Verdict {
+// It's inline for the same reason as its caller, `decide` in raster.stet.
+pub inline fn judge(licensed: [Block], channel: Channel, center: Hertz) -> Verdict {
   proved require runs.are_apart(licensed)
   claim result == expected(licensed, channel, center)
   claim (result is :accepted)

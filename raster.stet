@@ -138,7 +138,8 @@ pub fn Licenses.check<n>(
 }
 
 // All the work of a check. It takes a slice, so that its claims are proved for a table of any size.
-fn decide(licensed: [Block], center: Hertz, channel: Channel, rasters: Rasters) -> Answer {
+// It's inline so that a check doesn't pay for a call just because a fallback uses it too.
+inline fn decide(licensed: [Block], center: Hertz, channel: Channel, rasters: Rasters) -> Answer {
   proved require runs.are_apart(licensed)
   claim never allocates
   claim never frees
