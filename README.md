@@ -1,6 +1,6 @@
 # raster
 
-A package that a radio's tuning loop calls on each retune, to decide whether a carrier is on the channel raster and inside the operator's licensed spectrum. After a rejection, a search finds the nearest center that works. Neither touches the heap. Planning tools use the same package to list every legal center in a band.
+A package that a radio's tuning loop calls on each retune, to decide whether a carrier is on the channel raster and inside the operator's licensed spectrum. After a rejection, a search finds the nearest center that works, or falls back on the site's home center. Neither touches the heap. Planning tools use the same package to list every legal center in a band.
 
 Add it to a program with `stet add PATH/TO/THIS/FOLDER radio/raster`. All frequencies are whole hertz.
 
@@ -44,6 +44,16 @@ fn main() {
     }
   }
 
+  // A narrow band keeps the hop small. This one has no center, so the search goes home.
+  (from, to) = (3419 * mhz, 3421 * mhz)
+  match licenses.nearest_center(3420 * mhz, channel, strict, from, to, :either, home: 3415 * mhz) {
+    some(found) => {
+      hop = if found.is_fallback { "long" } else { "short" }
+      Console.print("a {hop} hop to {found.center} Hz")  // a long hop to 3415000000 Hz
+    }
+    none => Console.print("nothing in the band works, and nor does the home center")
+  }
+
   // Offline. This prints [3415000000, 3420000000, 3425000000].
   Console.print("{licenses.legal_centers(channel, rasters, 3300 * mhz, 3800 * mhz)}")
 }
@@ -65,12 +75,17 @@ A check writes the sync offset, and one of these verdicts. The rules are tried f
 - A negative frequency, guard or sync limit, a bandwidth or step of zero, or a block whose `low` isn't below its `high` is a caller's mistake, and panics where the value is made. Test numbers from outside with `Hertz.of(n)`, `Width.of(n)` and `low < high`.
 - The sync points are `sync_origin` and every whole number of sync steps above and below it. It can be any frequency from 0 Hz up, on the channel raster or not. If it's left out or `none`, they count from `origin`. The offset is measured from the carrier's center.
 - `sync_limit` is the largest sync offset that a check, a list or a search allows. A limit of 0 allows only the sync points themselves. If it's left out or `none`, the offset never rejects a carrier.
-- Handle a bad number before you give it as a sync origin or a sync limit, as in `sync_limit: Hertz.of(n) else fail …`. A bare `Hertz.of(n)` is `none` for a negative number, which would count as giving no sync origin, or no limit.
+- Handle a bad number before you give it as a sync origin, a sync limit or a home center, as in `sync_limit: Hertz.of(n) else fail …`. A bare `Hertz.of(n)` is `none` for a negative number, which would count as giving no sync origin, no limit or no home center.
 
-`nearest_center(wanted, channel, rasters, from, to, direction)` returns a `Found`, with a `center` and its `sync_offset`, or `none` if no center works.
+`nearest_center(wanted, channel, rasters, from, to, direction)` returns a `Found`, with a `center`, its `sync_offset` and `is_fallback`, or `none` if no center works.
 - The direction is `:up` (at or above `wanted`), `:down` (at or below) or `:either`. Of two centers that are equally near, the lower wins.
 - `from` and `to` are a band, as for a list. It limits centers, includes both ends, and is empty if it's backward.
 - `wanted` may be off the raster, unlicensed or outside the band. The answer may be in any run, however far away, so use the band to say how far the radio may go.
+
+Add `home: …` to give the search a home center.
+- If the search finds a center in its band and direction, that's the answer, even if the home center is nearer. `is_fallback` is false, even if it found the home center itself.
+- If it finds nothing, the answer is the home center with its sync offset, and `is_fallback` is true. The band and the direction don't limit the home center, so a search in a backward band falls back too.
+- **A search only falls back on a home center that a check accepts,** with the same channel and rasters. Otherwise it gives `none`, so keep handling that. A home center can stop working when the licenses, the bandwidth or the sync limit change. To learn why, or to find out at startup, `check` it.
 
 demo/main.stet shows each verdict. Build it with `stet build demo/main.stet -o tmp/demo`, and run `tmp/demo`.
 
@@ -82,10 +97,12 @@ proved.stet states the rules from loading through to the answer, about the block
 - The sync offset is the distance to the nearest sync point, and is at most half a sync step. The points count from the sync origin if one is given, and otherwise from the channel raster's origin.
 - With no sync limit, giving a sync origin, or changing it, changes no verdict and no band's list.
 - A band's list has exactly the centers in it that a check accepts, in rising order with no repeats.
-- A search gives only a center in its band and direction that a check accepts, with the offset that the check reports. No other such center is nearer, or as near and lower. It finds none only when there is none.
+- A search gives only a center that a check accepts, with the offset that the check reports. That holds for a fallback too, whatever the home center is.
+- If a check accepts any center in a search's band and direction, the search gives one of those, and doesn't mark it as a fallback. No other such center is nearer, or as near and lower. Giving a home center changes no part of that answer.
+- Otherwise, the search gives the home center, marked as a fallback, if there is one and a check accepts it, whatever the band and direction are. If not, it gives `none`.
 - Loading fails exactly when there are too many blocks or two of them overlap. The error is `:too_many_blocks` whenever there are too many, and otherwise has the index of the first block that overlaps an earlier one.
-- Checking, searching and loading never allocate or free.
-- Checking, searching, loading and listing never panic, and always end.
+- Checking, searching (with a home center or without) and loading never allocate or free.
+- Checking, searching (with a home center or without), loading and listing never panic, and always end.
 
 ### Where the proofs stop
 - **Table sizes.** The functions that join blocks, decide a retune, search and list centers are proved for any number of blocks. But Stet proves the methods of `Licenses<n>`, and so the list above, one size at a time. That's done for **n from 0 to 64, and each power of two up to 65,536.** At other sizes it rests on each method only passing its table to those functions, which test/sizes.sh checks by reading the source. To prove the whole list at another size, add a call such as `at_size<100>(…)` to `at_likely_sizes` in proved.stet, and run `stet prove` in this folder.
@@ -117,10 +134,10 @@ pub fn retune(
 ```
 
 ## What's checked at run time
-A negative frequency (a sync origin included), guard or sync limit, a bandwidth or step of zero, and an empty or backward block panic in the caller's code, before the package sees them. test/misuse.sh tries each, and the nearest value that's allowed.
+A negative frequency (a sync origin or a home center included), guard or sync limit, a bandwidth or step of zero, and an empty or backward block panic in the caller's code, before the package sees them. test/misuse.sh tries each, and the nearest value that's allowed.
 
 ## What's only tested
-The text of a load error, that a new `Answer` says `:unchecked`, and the times: that a search of 8 blocks takes under a millisecond (test/speed.sh), and that a list's time doesn't grow with the centers that a limit rules out. The tests also compare checks, lists and searches with a slow model, try the largest numbers and a table of 4,096 blocks, and run this page's examples from another project (test/readme.sh). test/own_size.sh plants bugs at size 100, and expects the proof of `load` and `retune` above to find them.
+The text of a load error, that a new `Answer` says `:unchecked`, and the times: that a search of 8 blocks takes under a millisecond, with a home center or without (test/speed.sh), and that a list's time doesn't grow with the centers that a limit rules out. The tests also compare checks, lists and searches with a slow model, try the largest numbers and a table of 4,096 blocks, and run this page's examples from another project (test/readme.sh). test/own_size.sh plants bugs at size 100, and expects the proof of `load` and `retune` above to find them.
 
 To check a change, run `stet prove --thorough` and then `stet test --thorough --scripts`. It takes both, since only a release enforces the `must` lines, and test/release.sh runs one. Those lines rule out a claim that's merely tested, and a panic or an endless loop anywhere in the package.
 
@@ -135,7 +152,7 @@ A check is two divisions and at most two binary searches. Loading is quadratic a
 
 A sync limit adds one comparison to a check. A search or a list never visits the centers that a limit rules out, but works out the next one that it allows, in the manner of Euclid's algorithm. A list with a limit takes about 30 ns for each center, and up to about 0.5 µs with the most awkward steps.
 
-A search usually looks at one or two runs. At worst it looks at every run in the band and finds nothing, with steps that are large neighboring Fibonacci numbers. That's the slowest case that we know of, and bench/worst.stet times it. In a large table, a narrow band keeps the worst time down.
+A search usually looks at one or two runs. At worst it looks at every run in the band and finds nothing, with steps that are large neighboring Fibonacci numbers. That's the slowest case that we know of, and bench/worst.stet times it. In a large table, a narrow band keeps the worst time down. Falling back adds the time of one check.
 
 | Blocks | A usual search, with no limit | With a limit | At worst |
 |-|-|-|-|

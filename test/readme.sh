@@ -19,5 +19,6 @@ diff - printed <<'EXPECTED'
 150000 Hz from a sync point
 too_far_from_sync
 tune to 3415000000 Hz
+a long hop to 3415000000 Hz
 [3415000000, 3420000000, 3425000000]
 EXPECTED
