@@ -34,7 +34,7 @@ expect_found() {
 
 # Each takes a statement, and gives the sed command that runs it when the table has room for 100.
 in_load() { printf '/^  run_count = runs.join(/a\\\n  if n == 100 { %s }\n' "$1"; }
-in_check() { printf '/^  answer = decide(/a\\\n  if n == 100 { %s }\n' "$1"; }
+in_check() { printf '/^  answer = decide(@runs()/a\\\n  if n == 100 { %s }\n' "$1"; }
 
 load_unproved='this is for `Licenses.load<100>`'
 check_unproved='this is for `Licenses.check<100>`'
