@@ -90,22 +90,25 @@ Add `home: …` to give the search a home center.
 demo/main.stet shows each verdict. Build it with `stet build demo/main.stet -o tmp/demo`, and run `tmp/demo`.
 
 ## What's proved
-proved.stet states the rules from loading through to the answer, about the blocks as they were given. The claims about the heap are in raster.stet.
+These rules are proved all the way from the blocks that you load to the answer that you get. Their claims are in proved.stet, and those about the heap are in raster.stet.
 
-- A carrier is accepted exactly when its center is a whole number of steps from the channel raster's origin, every hertz of it and its guards is in one of the blocks that were loaded, and its sync offset is within the sync limit, if one is given. So a gap of even one hertz is never bridged, and a legal carrier is never turned away.
+- A carrier is accepted if it meets all three of these, and never otherwise:
+  - Its center is a whole number of channel steps from `origin`.
+  - Every hertz that it takes, guards included, is in a block that was loaded. So a gap of even one hertz is never bridged.
+  - Its sync offset is within the sync limit, if one is given.
 - A rejection names the first rule that failed, and the edge, as in the table above. `channel.edge` gives that edge's frequency, rounded outward to a whole hertz.
 - The sync offset is the distance to the nearest sync point, and is at most half a sync step. The points count from the sync origin if one is given, and otherwise from the channel raster's origin.
 - With no sync limit, giving a sync origin, or changing it, changes no verdict and no band's list.
 - A band's list has exactly the centers in it that a check accepts, in rising order with no repeats.
 - A search gives only a center that a check accepts, with the offset that the check reports. That holds for a fallback too, whatever the home center is.
-- If a check accepts any center in a search's band and direction, the search gives one of those, and doesn't mark it as a fallback. No other such center is nearer, or as near and lower. Giving a home center changes no part of that answer.
-- Otherwise, the search gives the home center, marked as a fallback, if there is one and a check accepts it, whatever the band and direction are. If not, it gives `none`.
+- If any center in a search's band and direction passes a check, the search gives the one nearest the wanted frequency, or the lower of two that are equally near. It isn't marked as a fallback, and a home center makes no difference to it.
+- If no center there passes, the search gives the home center, marked as a fallback, even outside the band or in the other direction. It gives `none` instead if there's no home center, or a check rejects it.
 - Loading fails exactly when there are too many blocks or two of them overlap. The error is `:too_many_blocks` whenever there are too many, and otherwise has the index of the first block that overlaps an earlier one.
 - Checking, searching (with a home center or without) and loading never allocate or free.
 - Checking, searching (with a home center or without), loading and listing never panic, and always end.
 
 ### Where the proofs stop
-- **Table sizes.** The functions that join blocks, decide a retune, search and list centers are proved for any number of blocks. But Stet proves the methods of `Licenses<n>`, and so the list above, one size at a time. That's done for **n from 0 to 64, and each power of two up to 65,536.** At other sizes it rests on each method only passing its table to those functions, which test/sizes.sh checks by reading the source. To prove the whole list at another size, add a call such as `at_size<100>(…)` to `at_likely_sizes` in proved.stet, and run `stet prove` in this folder.
+- **Table sizes.** Stet proves the rules above for one size of `Licenses<n>` at a time. That's done for **n from 0 to 64, and each power of two up to 65,536.** At other sizes, the functions that do the work are still proved, for any number of blocks. That the methods just pass the table to those functions is only tested, by test/sizes.sh. To prove the whole list at another size, add a call such as `at_size<100>(…)` to `at_likely_sizes` in proved.stet, and run `stet prove` in this folder.
 - **Memory.** The proofs assume that it doesn't run out, as it could when a huge band is listed. That includes the stack: a table takes 16 bytes for each block that it has room for, and loading may need that much stack, even if you keep the table elsewhere. The proofs also assume the claims of Stet's standard library.
 - **Your build.** The claims about the heap are checked on this package's own native build. To have them checked on yours, load and check through two functions like these, and run `stet prove`. That also proves, at your own size, which carriers a loaded table accepts. It takes both functions, since one ties the table to your blocks, and the other ties the verdict to the table. If you search, do that through a function with the same two claims about the heap.
 
@@ -135,6 +138,8 @@ pub fn retune(
 
 ## What's checked at run time
 A negative frequency (a sync origin or a home center included), guard or sync limit, a bandwidth or step of zero, and an empty or backward block panic in the caller's code, before the package sees them. test/misuse.sh tries each, and the nearest value that's allowed.
+
+Nothing stops a sync origin, sync limit or home center that your own code has already turned into `none`, as `Hertz.of(n)` does with a negative number, and `text.to_int()` with a typo. It counts as left out, so a mistyped limit means no limit. Handle that `none` before you pass it.
 
 ## What's only tested
 The text of a load error, that a new `Answer` says `:unchecked`, and the times: that a search of 8 blocks takes under a millisecond, with a home center or without (test/speed.sh), and that a list's time doesn't grow with the centers that a limit rules out. The tests also compare checks, lists and searches with a slow model, try the largest numbers and a table of 4,096 blocks, and run this page's examples from another project (test/readme.sh). test/own_size.sh plants bugs at size 100, and expects the proof of `load` and `retune` above to find them.
