@@ -20,3 +20,22 @@ README.md or NOTES.md names each of these. The examples use the blocks, channel 
    - README.md warns of `Hertz.of`, but `sync_limit: text.to_int()` does the same for a mistyped setting such as "5k".
 3. **Blocks written with inclusive ends load without complaint, and don't join.** With 3,400,000,000 to 3,459,999,999 and 3,460,000,000 to 3,519,999,999, a carrier at 3,459,360,000 gets `:crosses_gap(:upper)`. That's SPEC.md's rule, and it errs on the safe side, but the operator loses every carrier across the seam.
 4. **Large tables.** The slowest search takes 4.4 µs with 8 blocks, but 1.4 ms with 4,096, which could stall a tuning loop. A table with room for 1,048,576 blocks works, in 16 MiB, or three times that in a `--dev` build. One with room for 4,194,304 is too big for the stack: the build refuses it, and a `--dev` build stops in `load`.
+
+## 2027-01-07, at 94b0347: no bug found
+
+### What was tried
+This review looked where the one above didn't, through separate programs that import the package.
+- **Known answers.** 20,000 tables were built to fit just one center, with numbers up to about 2^61. A list, a search and a fallback each gave that center. One more hertz of guard, or a one-hertz gap, gave `none`, even with it as the home center.
+- **Other builds.** Those cases print the same in a plain, `--dev`, `--min`, release, JavaScript and Wasm build. An aarch64 build compiles, but wasn't run.
+- **Firmware with no heap.** Loading, checking and searching pass `must not panic` in a freestanding C library, whose only outside call is `memmove`. A search's own frames take about 528 bytes of stack. Four C threads shared one table for a million checks and searches, and all matched a plain scan. A negative home center from C is stopped.
+- **A program from before home centers** builds unchanged, and gives the same totals. Its checks, searches and lists run exactly as many instructions as at c9aedb0.
+- **The table.** One that's built as a constant answers as one loaded at run time does. It can be reloaded from its own runs, and a caller can't edit it through `runs()` or its fields.
+- **Lists.** A band of up to 17 million centers, listed in about 1,000 parts, equals the whole. Times and memory are about what README.md says, with limits from 0 to the largest Int.
+- **Settings in JSON.** A backward block and a negative sync limit are refused, and the error names the field.
+- The slowest known search of 8 blocks takes 12 µs even in a `--dev` build. README.md's `at_size<100>` recipe passes, and so does `stet prove deps` in a caller.
+
+### Known gaps, for the owner to decide
+The four above are still open. These two use the same blocks, channel and rasters.
+
+5. **A misspelled setting turns the sync limit off, with no conversion in the caller's code.** This is another way into gap 2, and README.md's warning doesn't cover it. If `Rasters` is read by `json.decode` from settings that say `"sync_limt": 0`, there's no limit, and 3,459,990,000 is accepted 630 kHz from a sync point. `json.decode_strict` refuses those settings.
+6. **With no sync origin, writing the same channel raster another way moves the sync points.** Origins of 0 and of 3000 MHz give the same channels every 30 kHz. But with 0, 3,458,880,000 is accepted with an offset of 0, and 3,459,360,000 is `:too_far_from_sync`. With 3000 MHz it's the reverse, and each rejected one is 480 kHz off. That's the rule in NOTES.md, but a caller who forgets the sync origin gets no warning, and may tune to where handsets don't look. With a sync origin given, both origins agree.
