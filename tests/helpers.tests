@@ -19,6 +19,17 @@ pub fn answer_for<n>(
   answer
 }
 
+// A plan that's small enough to work out by hand. Its runs are 100 to 300 Hz, and 301 to 400 Hz.
+pub fn small_band() -> Licenses<4> {
+  Licenses<4>.load([block(100, 200), block(200, 300), block(301, 400)])
+}
+
+// It reaches 12 Hz below its center, and 13 above.
+pub const narrow = Channel { bandwidth: 20, lower_guard: 2, upper_guard: 3 }
+
+pub const any_center = Rasters { origin: 0, channel_step: 1, sync_step: 100 }
+pub const every_ten = Rasters { origin: 1005, channel_step: 10, sync_step: 100 }
+
 // A plan like a real one. Its runs are 3400 to 3520 MHz, and 3600 to 3710 MHz.
 pub const mid_blocks = [
   block(3400 * mhz, 3460 * mhz),
