@@ -1,8 +1,8 @@
 // Checking a retune: which verdict it gets, and which edge is named.
 import raster { Answer, Channel, Licenses }
 import ./helpers {
-  answer_for, any_center, every_ten, everything, limited, mid_band, narrow, plain, small_band, top,
-  wide,
+  answer_for, any_center, block, every_ten, everything, limited, mid_band, narrow, narrow_odd,
+  plain, small_band, top, wide,
 }
 
 test "an edge may sit on a run's boundary, but not one hertz past it" {
@@ -22,6 +22,13 @@ test "a gap of one hertz stops a carrier, and the edge beyond it is named" {
     == :crosses_gap(:lower)
 }
 
+test "if gaps cut both edges off from the center, the lower edge is named" {
+  licenses = Licenses<4>.load([block(100, 145), block(146, 155), block(156, 200)])
+  expect answer_for(licenses, 150, narrow_odd, any_center)
+    == Answer { verdict: :crosses_gap(:lower), sync_offset: 50 }
+  expect narrow_odd.edge(:lower, 150) == 137
+}
+
 test "the half hertz of an odd bandwidth counts" {
   odd = Channel { bandwidth: 21, lower_guard: 0, upper_guard: 0 }
   expect answer_for(small_band(), each(111, 389), odd, any_center).verdict == :accepted
@@ -34,6 +41,14 @@ test "an edge that's half a hertz outside a block is unlicensed" {
   expect answer_for(small_band(), each(311, 411), odd, any_center).verdict
     == :unlicensed_edge(:lower)
   expect answer_for(small_band(), 290, odd, any_center).verdict == :unlicensed_edge(:upper)
+}
+
+test "an unlicensed edge is reported rounded outward, even below zero" {
+  expect answer_for(small_band(), 386, narrow_odd, any_center).verdict == :accepted
+  expect answer_for(small_band(), 387, narrow_odd, any_center).verdict == :unlicensed_edge(:upper)
+  expect narrow_odd.edge(:upper, 387) == 401
+  expect answer_for(small_band(), 5, narrow_odd, any_center).verdict == :unlicensed_edge(:lower)
+  expect narrow_odd.edge(:lower, 5) == -8
 }
 
 test "with no licenses, the lower edge is the first to fail" {

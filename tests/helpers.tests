@@ -27,6 +27,9 @@ pub fn small_band() -> Licenses<4> {
 // It reaches 12 Hz below its center, and 13 above.
 pub const narrow = Channel { bandwidth: 20, lower_guard: 2, upper_guard: 3 }
 
+// It reaches half a hertz further each way.
+pub const narrow_odd = Channel { ..narrow, bandwidth: 21 }
+
 pub const any_center = Rasters { origin: 0, channel_step: 1, sync_step: 100 }
 pub const every_ten = Rasters { origin: 1005, channel_step: 10, sync_step: 100 }
 

@@ -47,6 +47,14 @@ test "a list's limit is measured from the sync origin" {
   expect list_for(shifted(10_000)).size == 18
 }
 
+test "a band may be listed in parts, each starting one hertz above the last" {
+  lower = mid_band().legal_centers(wide, limited(0), 3300 * mhz, 3_460_800_000)
+  upper = mid_band().legal_centers(wide, limited(0), 3_460_800_001, 3800 * mhz)
+  expect lower.size == 7 and lower.last() == 3_460_800_000
+  expect upper.size == 11 and upper.first() == 3_462_240_000
+  expect lower + upper == list_for(limited(0))
+}
+
 test "a list passes over billions of centers that the limit rules out" {
   centers = Licenses<8>.load(everything).legal_centers(thin, rare, 0, top)
   expect centers

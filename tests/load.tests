@@ -1,6 +1,6 @@
 // Loading a table, which joins the blocks that touch.
-import raster { Block, Channel, Licenses }
-import ./helpers { answer_for, any_center, block, top }
+import raster { Answer, Block, Channel, Licenses }
+import ./helpers { answer_for, any_center, block, limited, mhz, mid_band, mid_blocks, top, wide }
 
 test "touching blocks join in whatever order they come" {
   blocks = [block(10, 20), block(20, 30), block(30, 40), block(50, 60)]
@@ -18,10 +18,47 @@ test "an overlapping block is refused, and named" {
   expect Licenses<4>.load([block(10, 20), block(30, 40), clash]) fails :overlapping_block(2)
 }
 
+test "an overlap's index counts the blocks as they were given, though they've joined since" {
+  expect Licenses<4>.load([
+    block(10, 20),
+    block(30, 40),
+    block(20, 30),
+    block(25, 26),
+  ]) fails :overlapping_block(3)
+}
+
 test "a table takes from none to as many blocks as it has room for" {
   expect Licenses<2>.load([]).runs().is_empty()
   expect Licenses<2>.load([block(0, 1), block(1, top)]).runs() == [block(0, top)]
   expect Licenses<2>.load([block(0, 1), block(1, 2), block(2, 3)]) fails :too_many_blocks
+}
+
+test "a table with room for no blocks loads none, and licenses nothing" {
+  expect Licenses<0>.load([block(10, 20)]) fails :too_many_blocks
+
+  empty = Licenses<0>.load([])
+  (center, from, to) = (3_459_360_000, 3300 * mhz, 3800 * mhz)
+  expect answer_for(empty, center, wide, limited(0))
+    == Answer { verdict: :unlicensed_edge(:lower), sync_offset: 0 }
+  expect empty.legal_centers(wide, limited(0), from, to).is_empty()
+  expect empty.nearest_center(
+    center,
+    wide,
+    limited(0),
+    from,
+    to,
+    each(:up, :down, :either),
+    home: center,
+  ) is none
+}
+
+test "a table with no room for the blocks may have room for their runs" {
+  expect Licenses<2>.load(mid_blocks) fails :too_many_blocks
+
+  larger = mid_band()
+  centers = Licenses<2>.load(larger.runs()).legal_centers(wide, limited(0), 3300 * mhz, 3800 * mhz)
+  expect centers.size == 18
+  expect centers == larger.legal_centers(wide, limited(0), 3300 * mhz, 3800 * mhz)
 }
 
 test "a table that's too long is refused for that, even if it has an overlap" {

@@ -1,6 +1,6 @@
 // Where the points of the two rasters are, and how far a center is from a sync point.
 import raster { Answer, Channel, Hertz, Licenses, Rasters, Width }
-import ./helpers { answer_for, block, every_ten, mhz, top }
+import ./helpers { answer_for, block, every_ten, limited, mhz, mid_band, top, wide }
 
 // test/misuse.sh shows the panic that a caller gets without these tests.
 test "a number from outside can be tested before it's used" {
@@ -95,4 +95,16 @@ test "with no sync origin, the sync raster follows a channel origin that's chang
   var rasters = aligned
   rasters.origin = 100_000
   expect answer_for(low_band(), 2140 * mhz, channel, rasters) == accepted(300_000)
+}
+
+test "with no sync origin, writing the same channels from another origin moves the sync points" {
+  from_zero = Rasters { ..limited(0), origin: 0 }
+  (rasters, on_sync, off_sync) = each(
+    (limited(0), 3_459_360_000, 3_458_880_000),
+    (from_zero, 3_458_880_000, 3_459_360_000),
+    (Rasters { ..from_zero, sync_origin: 3000 * mhz }, 3_459_360_000, 3_458_880_000),
+  )
+  expect answer_for(mid_band(), on_sync, wide, rasters) == accepted(0)
+  expect answer_for(mid_band(), off_sync, wide, rasters)
+    == Answer { verdict: :too_far_from_sync, sync_offset: 480_000 }
 }

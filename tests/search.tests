@@ -1,8 +1,8 @@
 // Searching for the nearest center, and falling back on a home center.
 import raster { Channel, Direction, Found, Hertz, Licenses, Rasters, Verdict }
 import ./helpers {
-  answer_for, block, everything, limited, mhz, mid_band, mid_blocks, plain, rare, shifted, thin,
-  top, wide,
+  answer_for, any_center, block, everything, limited, mhz, mid_band, mid_blocks, narrow_odd, plain,
+  rare, shifted, small_band, thin, top, wide,
 }
 
 // Searches the mid band. The arguments are in the order that `nearest_center` takes them.
@@ -39,6 +39,12 @@ test "a wanted center that works is the answer in each direction" {
 test "the lower center wins a tie" {
   expect search(3_461_520_000, limited(0), :either) == found(3_460_800_000)
   expect search(3_461_520_001, limited(0), :either) == found(3_462_240_000)
+}
+
+test "the lower center wins a tie between two runs" {
+  (wanted, center) = each((300, 286), (301, 314))
+  expect small_band().nearest_center(wanted, narrow_odd, any_center, 0, 1000, :either)
+    == found(center, 14)
 }
 
 test "a search from unlicensed spectrum reaches the runs on each side, but not past the band" {
