@@ -3,13 +3,8 @@
 # catch a panic, so this builds a program that imports the package, and runs it with each mistake.
 set -eu
 
-package=$PWD
-project=$(mktemp -d)
-trap 'rm -rf "$project"' EXIT
-cd "$project"
-mkdir src
-cp "$package/package.stet" .
-stet add "$package" radio/raster
+. test/shared/caller.sh
+enter_caller "$package"
 
 cat > src/main.stet <<'STET'
 import radio/raster { Answer, Block, Channel, Licenses, Rasters }

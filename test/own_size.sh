@@ -4,27 +4,22 @@
 # test/readme.sh shows that the same proof passes without them.
 set -eu
 
-package=$PWD
-scratch=$(mktemp -d)
-trap 'rm -rf "$scratch"' EXIT
+. test/shared/caller.sh
 missed=0
 
 # Takes what the bug does, what `stet prove` should say of it, and a sed command that plants it.
 expect_found() {
-  cd "$(mktemp -d "$scratch/XXXXXX")"
-  mkdir planted caller caller/src
-  cp -R "$package"/*.stet "$package/proofs" planted
-  rm planted/proved.stet planted/proofs/lemmas.stet  # A caller's proof doesn't use them.
-  sed "$3" "$package/raster.stet" > planted/raster.stet
-  if cmp -s "$package/raster.stet" planted/raster.stet; then
+  planted=$(mktemp -d "$scratch/XXXXXX")
+  cp -R "$package"/*.stet "$package/proofs" "$planted"
+  rm "$planted/proved.stet" "$planted/proofs/lemmas.stet"  # A caller's proof doesn't use them.
+  sed "$3" "$package/raster.stet" > "$planted/raster.stet"
+  if cmp -s "$package/raster.stet" "$planted/raster.stet"; then
     echo "The bug that $1 no longer fits raster.stet. Update this script."
     exit 1
   fi
 
-  cd caller
-  cp "$package/package.stet" .
-  stet add ../planted radio/raster > printed 2>&1 || { cat printed; exit 1; }
-  awk '/^```/ { inside = /stet/; if (!inside) print ""; next } inside' "$package/README.md" > src/main.stet
+  enter_caller "$planted"
+  readme_examples > src/main.stet
   # Without -v, a slow run stops at an example that breaks the caller's claim, and names no method.
   if stet prove -v > printed 2>&1 || ! grep -q "$2" printed; then
     echo "The caller's proof missed a bug that $1. It ended with: $(tail -n 1 printed)"

@@ -2,15 +2,10 @@
 # Proves and runs README.md's examples, in a project that imports the package as a user's does.
 set -eu
 
-package=$PWD
-project=$(mktemp -d)
-trap 'rm -rf "$project"' EXIT
-cd "$project"
-mkdir src
-cp "$package/package.stet" .
-stet add "$package" radio/raster
+. test/shared/caller.sh
+enter_caller "$package"
 
-awk '/^```/ { inside = /stet/; if (!inside) print ""; next } inside' "$package/README.md" > src/main.stet
+readme_examples > src/main.stet
 stet prove
 stet run src/main.stet > printed
 
