@@ -1,8 +1,8 @@
 // Lists legal centers a run at a time, so that unlicensed spectrum costs nothing to pass over.
 import ./edges { Channel }
-import ./grid { Hertz, Width }
+import ./grid { Hertz }
+import ./rasters { Rasters }
 import ./runs { Block }
-import ./sync { Limit }
 
 pub spec fn is_rising(centers: [Hertz]) -> Bool {
   every later in 0..centers.size {
@@ -15,9 +15,7 @@ pub spec fn is_rising(centers: [Hertz]) -> Bool {
 pub fn centers(
   licensed: [Block],
   channel: Channel,
-  origin: Hertz,
-  step: Width,
-  limit: Limit?,
+  rasters: Rasters,
   from: Hertz,
   to: Hertz,
 ) -> List<Hertz> {
@@ -26,7 +24,7 @@ pub fn centers(
   claim every center: Hertz {
     result.has(center)
       == (from <= center <= to
-        and sync.is_usable(center, origin, step, limit)
+        and rasters.is_usable(center)
         and runs.spans(licensed, channel.lower_edge(center), channel.upper_edge(center)))
   }
 
@@ -36,15 +34,15 @@ pub fn centers(
     invariant every center: Hertz {
       found.has(center)
         == (from <= center <= to
-          and sync.is_usable(center, origin, step, limit)
+          and rasters.is_usable(center)
           and runs.spans(licensed[..at], channel.lower_edge(center), channel.upper_edge(center)))
     }
 
     (low, high) = edges.centers_in(run, channel, from, to) else continue
-    if limit is none {
-      push_points(edit found, low, high, origin, step)
+    if rasters.sync_limit is none {
+      push_points(edit found, low, high, rasters)
     } else {
-      push_usable(edit found, low, high, origin, step, limit)
+      push_usable(edit found, low, high, rasters)
     }
   }
 
@@ -52,52 +50,42 @@ pub fn centers(
 }
 
 // Appends the raster's points from `low` to `high`.
-fn push_points(edit found: List<Hertz>, low: Hertz, high: Hertz, origin: Hertz, step: Width) {
+fn push_points(edit found: List<Hertz>, low: Hertz, high: Hertz, rasters: Rasters) {
   proved require is_rising(found) and every center in found { center < low }
   claim is_rising(found)
   claim every center: Hertz {
     found.has(center)
       == ((old found).has(center)
-        or (low <= center <= high and grid.is_point(center, origin, step)))
+        or (low <= center <= high and grid.is_point(center, rasters.origin, rasters.channel_step)))
   }
 
   // The step past the last point may not fit in an Int.
-  var next = i128(low) + (origin - low).floor_mod(step)
+  var next = i128(low) + (rasters.origin - low).floor_mod(rasters.channel_step)
   while next <= high {
-    invariant low <= next and grid.is_point(next, origin, step)
+    invariant low <= next and grid.is_point(next, rasters.origin, rasters.channel_step)
 
     found.push(Int(next))
-    next += step
+    next += rasters.channel_step
   }
 }
 
 // Appends the raster's points from `low` to `high` that are within the limit. It jumps from each to
 // the next, so the points that are ruled out are never visited.
-fn push_usable(
-  edit found: List<Hertz>,
-  low: Hertz,
-  high: Hertz,
-  origin: Hertz,
-  step: Width,
-  limit: Limit?,
-) {
+fn push_usable(edit found: List<Hertz>, low: Hertz, high: Hertz, rasters: Rasters) {
   proved require is_rising(found) and every center in found { center < low }
   claim is_rising(found)
   claim every center: Hertz {
     found.has(center)
-      == ((old found).has(center)
-        or (low <= center <= high and sync.is_usable(center, origin, step, limit)))
+      == ((old found).has(center) or (low <= center <= high and rasters.is_usable(center)))
   }
 
   var from = low
-  while sync.lowest(origin, step, limit, from, high) is some(next) {
+  while rasters.lowest_usable(from, high) is some(next) {
     decreases high - from
     invariant every center: Hertz {
       found.has(center)
         == ((old found).has(center)
-          or (low <= center < from
-            and center <= high
-            and sync.is_usable(center, origin, step, limit)))
+          or (low <= center < from and center <= high and rasters.is_usable(center)))
     }
 
     found.push(next)

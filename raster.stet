@@ -9,9 +9,9 @@ must terminate
 import ./edges
 import ./grid
 import ./planning
+import ./rasters
 import ./runs
 import ./search
-import ./sync
 
 // A frequency, or a distance between two. For a number from outside, use `Hertz.of(n)`.
 pub type Hertz = grid.Hertz
@@ -19,36 +19,9 @@ pub type Hertz = grid.Hertz
 // A bandwidth or a raster's step, which can't be zero.
 pub type Width = grid.Width
 
-// The channel raster has a point at `origin`. The sync raster has one at `sync_origin`, or at
-// `origin` if that's left out. Each runs in both directions from its point. If there's a
-// `sync_limit`, a center may be at most that far from a sync point.
-pub data Rasters {
-  origin: Hertz,
-  channel_step: Width,
-  sync_step: Width,
-  sync_origin: Hertz? = none,
-  sync_limit: Hertz? = none,
-}
-
-// The sync limit, along with the raster that it's measured from.
-fn Rasters.limit(self) -> sync.Limit? {
-  sync.Limit { origin: @sync_origin else @origin, step: @sync_step, reach: try @sync_limit }
-}
-
-// Whether a center is a whole number of channel steps from the origin.
-pub fn Rasters.has_center(self, center: Hertz) -> Bool {
-  claim result == grid.is_point(center, @origin, @channel_step)
-
-  grid.has_point(center, @origin, @channel_step)
-}
-
-// The distance from a center to the nearest sync point.
-pub fn Rasters.sync_offset(self, center: Hertz) -> Hertz {
-  claim grid.is_distance_to_nearest(result, center, @sync_origin else @origin, @sync_step)
-  claim 2 * result <= @sync_step
-
-  grid.distance_to_nearest(center, @sync_origin else @origin, @sync_step)
-}
+// The channel raster's `origin` and `channel_step`, the `sync_step`, and an optional `sync_origin`
+// and `sync_limit`. Its `has_center(center)` and `sync_offset(center)` need no table.
+pub type Rasters = rasters.Rasters
 
 // The spectrum from `low` to `high`. Two blocks touch if one's `high` is the other's `low`.
 pub type Block = runs.Block
@@ -95,7 +68,7 @@ pub data Answer { verdict: Verdict = :unchecked, sync_offset: Hertz = 0 }
 // Whether the center is on the raster and within any sync limit, with both guard-widened edges
 // inside one run.
 pub spec fn is_legal(center: Hertz, channel: Channel, rasters: Rasters, licensed: [Block]) -> Bool {
-  sync.is_usable(center, rasters.origin, rasters.channel_step, rasters.limit())
+  rasters.is_usable(center)
     and runs.spans(licensed, channel.lower_edge(center), channel.upper_edge(center))
 }
 
@@ -109,7 +82,7 @@ pub spec fn expected(
   if not grid.is_point(center, rasters.origin, rasters.channel_step) { return :off_raster }
   verdict = edges.expected(licensed, channel, center)
   if verdict is not :accepted { return verdict }
-  if sync.allows(rasters.limit(), center) { :accepted } else { :too_far_from_sync }
+  if rasters.is_near_sync(center) { :accepted } else { :too_far_from_sync }
 }
 
 // Decides one retune. The sync offset is reported whatever the verdict is.
@@ -129,7 +102,7 @@ pub fn Licenses.check<n>(
   claim grid.is_distance_to_nearest(
     answer.sync_offset,
     center,
-    rasters.sync_origin else rasters.origin,
+    rasters.sync_start(),
     rasters.sync_step,
   )
   claim 2 * answer.sync_offset <= rasters.sync_step
@@ -150,7 +123,7 @@ inline fn decide(licensed: [Block], center: Hertz, channel: Channel, rasters: Ra
   claim grid.is_distance_to_nearest(
     result.sync_offset,
     center,
-    rasters.sync_origin else rasters.origin,
+    rasters.sync_start(),
     rasters.sync_step,
   )
   claim 2 * result.sync_offset <= rasters.sync_step
@@ -183,15 +156,7 @@ pub fn Licenses.legal_centers<n>(
     result.has(center) == (from <= center <= to and is_legal(center, channel, rasters, @runs()))
   }
 
-  planning.centers(
-    @runs(),
-    channel,
-    rasters.origin,
-    rasters.channel_step,
-    rasters.limit(),
-    from,
-    to,
-  )
+  planning.centers(@runs(), channel, rasters, from, to)
 }
 
 // Where a search looks. Each direction includes the wanted frequency itself.
@@ -292,14 +257,13 @@ fn find_nearest(
     }
   }
 
-  (origin, step, limit) = (rasters.origin, rasters.channel_step, rasters.limit())
   var below: Hertz? = none, above: Hertz? = none
   if direction is not :up {
-    below = search.highest(licensed, channel, origin, step, limit, from, min(to, wanted))
+    below = search.highest(licensed, channel, rasters, from, min(to, wanted))
   }
 
   if direction is not :down {
-    above = search.lowest(licensed, channel, origin, step, limit, max(from, wanted), to)
+    above = search.lowest(licensed, channel, rasters, max(from, wanted), to)
   }
 
   center = if below is some(low) and above is some(high) {
@@ -312,8 +276,8 @@ fn find_nearest(
 }
 
 // The licenses, the channel or the rasters may have changed since the home center was chosen, so it
-// has to pass a check like any other center.
-fn fall_back(licensed: [Block], home: Hertz, channel: Channel, rasters: Rasters) -> Found? {
+// has to pass a check like any other center. It's inline to save a call.
+inline fn fall_back(licensed: [Block], home: Hertz, channel: Channel, rasters: Rasters) -> Found? {
   proved require runs.are_apart(licensed)
 
   answer = decide(licensed, home, channel, rasters)

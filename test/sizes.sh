@@ -23,15 +23,7 @@ run_count = runs.join(blocks, edit slots)
 Licenses { slots, run_count }
 @slots[..@run_count]
 answer = decide(@runs(), center, channel, rasters)
-planning.centers(
-  @runs(),
-  channel,
-  rasters.origin,
-  rasters.channel_step,
-  rasters.limit(),
-  from,
-  to,
-)
+planning.centers(@runs(), channel, rasters, from, to)
 find_nearest(@runs(), wanted, channel, rasters, from, to, direction, home)'
 
 if [ "$(generic_code)" != "$expected" ]; then

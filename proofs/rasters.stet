@@ -1,4 +1,4 @@
-part of sync
+part of rasters
 
 // Two points of a raster are a whole number of steps apart, and a whole number of steps from a
 // point is another point.
