@@ -1,18 +1,14 @@
 // Lists legal centers a run at a time, so that unlicensed spectrum costs nothing to pass over.
-import ./edges { Channel }
-import ./grid { Hertz }
-import ./rasters { Rasters }
-import ./runs { Block }
+part of raster
 
-pub spec fn is_rising(centers: [Hertz]) -> Bool {
+spec fn is_rising(centers: [Hertz]) -> Bool {
   every later in 0..centers.size {
     every earlier in 0..later { centers[earlier] < centers[later] }
   }
 }
 
-// Lists the raster's points from `from` to `to` that are within any sync limit, and at which the
-// channel fits in a run.
-pub fn centers(
+// All the work of a list. It takes a slice, so that its claims are proved for a table of any size.
+fn list_centers(
   licensed: [Block],
   channel: Channel,
   rasters: Rasters,
@@ -22,20 +18,15 @@ pub fn centers(
   proved require runs.are_apart(licensed)
   claim is_rising(result)
   claim every center: Hertz {
-    result.has(center)
-      == (from <= center <= to
-        and rasters.is_usable(center)
-        and runs.spans(licensed, channel.lower_edge(center), channel.upper_edge(center)))
+    result.has(center) == (from <= center <= to and is_legal(center, channel, rasters, licensed))
   }
 
   var found = List<Hertz>()
   for at, run in licensed {
-    // The list has exactly the centers that fit in the runs so far.
+    // The list has exactly the legal centers of the runs so far.
     invariant every center: Hertz {
       found.has(center)
-        == (from <= center <= to
-          and rasters.is_usable(center)
-          and runs.spans(licensed[..at], channel.lower_edge(center), channel.upper_edge(center)))
+        == (from <= center <= to and is_legal(center, channel, rasters, licensed[..at]))
     }
 
     (low, high) = edges.centers_in(run, channel, from, to) else continue

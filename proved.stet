@@ -4,7 +4,6 @@
 
 must be proved  // raster.stet's line doesn't reach this file.
 
-import ./edges
 import ./grid
 import ./raster {
   Answer, Block, Channel, Direction, Edge, Found, Hertz, Licenses, Rasters, Verdict,

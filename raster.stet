@@ -1,4 +1,6 @@
 // Decides whether a radio may tune to a carrier. All frequencies are whole numbers of hertz.
+//
+// This file is the interface. The work of a check, a list and a search is in its three parts.
 
 pub module
 
@@ -8,10 +10,10 @@ must terminate
 
 import ./edges
 import ./grid
-import ./planning
 import ./rasters
 import ./runs
-import ./search
+
+part checking, planning, search
 
 // A frequency, or a distance between two. For a number from outside, use `Hertz.of(n)`.
 pub type Hertz = grid.Hertz
@@ -32,11 +34,6 @@ pub type LoadError = runs.LoadError
 // An operator's licensed spectrum, with room for n blocks. It's a plain value that owns no memory.
 pub type Licenses<n> { slots: [Block; n], run_count: Size } where run_count <= n
   claim runs.are_apart(@runs())
-
-// Whether each hertz is in both lists or in neither.
-pub spec fn is_same_spectrum(these: [Block], those: [Block]) -> Bool {
-  every hertz: Hertz { runs.covers(these, hertz) == runs.covers(those, hertz) }
-}
 
 // Builds the table from blocks in any order, and joins those that touch.
 pub fn Licenses.load<n>(blocks: [Block]) -> Licenses<n> fails LoadError {
@@ -60,30 +57,18 @@ pub fn Licenses.runs<n>(self) -> [Block] { @slots[..@run_count] }
 pub type Channel = edges.Channel
 
 pub type Edge = edges.Edge
-pub type Verdict = edges.Verdict
+
+// The rules are tried in this order, and the lower edge before the upper.
+pub type Verdict =
+  | unchecked  // No check has written to this Answer yet.
+  | accepted
+  | off_raster             // The center isn't a whole number of steps from the origin.
+  | unlicensed_edge(Edge)  // This edge isn't in any block.
+  | crosses_gap(Edge)      // Both edges are licensed, but a gap cuts this one off from the center.
+  | too_far_from_sync      // The sync offset is more than the sync limit.
 
 // Make one with `Answer {}` before the tuning loop. Each check overwrites all of it.
 pub data Answer { verdict: Verdict = :unchecked, sync_offset: Hertz = 0 }
-
-// Whether the center is on the raster and within any sync limit, with both guard-widened edges
-// inside one run.
-pub spec fn is_legal(center: Hertz, channel: Channel, rasters: Rasters, licensed: [Block]) -> Bool {
-  rasters.is_usable(center)
-    and runs.spans(licensed, channel.lower_edge(center), channel.upper_edge(center))
-}
-
-// The first rule that a carrier fails.
-pub spec fn expected(
-  center: Hertz,
-  channel: Channel,
-  rasters: Rasters,
-  licensed: [Block],
-) -> Verdict {
-  if not grid.is_point(center, rasters.origin, rasters.channel_step) { return :off_raster }
-  verdict = edges.expected(licensed, channel, center)
-  if verdict is not :accepted { return verdict }
-  if rasters.is_near_sync(center) { :accepted } else { :too_far_from_sync }
-}
 
 // Decides one retune. The sync offset is reported whatever the verdict is.
 pub fn Licenses.check<n>(
@@ -110,38 +95,6 @@ pub fn Licenses.check<n>(
   answer = decide(@runs(), center, channel, rasters)
 }
 
-// All the work of a check. It takes a slice, so that its claims are proved for a table of any size.
-// It's inline so that a check doesn't pay for a call just because a fallback uses it too.
-inline fn decide(licensed: [Block], center: Hertz, channel: Channel, rasters: Rasters) -> Answer {
-  proved require runs.are_apart(licensed)
-  claim never allocates
-  claim never frees
-  claim never panics
-  claim terminates
-  claim (result.verdict is :accepted) == is_legal(center, channel, rasters, licensed)
-  claim result.verdict == expected(center, channel, rasters, licensed)
-  claim grid.is_distance_to_nearest(
-    result.sync_offset,
-    center,
-    rasters.sync_start(),
-    rasters.sync_step,
-  )
-  claim 2 * result.sync_offset <= rasters.sync_step
-
-  var verdict: Verdict = if rasters.has_center(center) {
-    edges.judge(licensed, channel, center)
-  } else {
-    :off_raster
-  }
-
-  sync_offset = rasters.sync_offset(center)
-  if rasters.sync_limit is some(limit) and sync_offset > limit and verdict is :accepted {
-    verdict = :too_far_from_sync
-  }
-
-  Answer { verdict, sync_offset }
-}
-
 // Lists, in rising order, every center from `from` to `to` inclusive that `check` would accept.
 // This is for planning tools. It allocates, so keep it out of the tuning loop.
 pub fn Licenses.legal_centers<n>(
@@ -151,12 +104,12 @@ pub fn Licenses.legal_centers<n>(
   from: Hertz,
   to: Hertz,
 ) -> List<Hertz> {
-  claim planning.is_rising(result)
+  claim is_rising(result)
   claim every center: Hertz {
     result.has(center) == (from <= center <= to and is_legal(center, channel, rasters, @runs()))
   }
 
-  planning.centers(@runs(), channel, rasters, from, to)
+  list_centers(@runs(), channel, rasters, from, to)
 }
 
 // Where a search looks. Each direction includes the wanted frequency itself.
@@ -165,29 +118,6 @@ pub type Direction = up | down | either
 // A center that a check accepts, and the sync offset that the check reports. It's a fallback if
 // the search found nothing, and gave the home center instead.
 pub data Found { center: Hertz, sync_offset: Hertz, is_fallback: Bool = false }
-
-// Whether a search may give this center: it's legal, in the band and in the right direction.
-pub spec fn is_candidate(
-  center: Hertz,
-  wanted: Hertz,
-  channel: Channel,
-  rasters: Rasters,
-  from: Hertz,
-  to: Hertz,
-  direction: Direction,
-  licensed: [Block],
-) -> Bool {
-  from <= center <= to
-    and (direction is not :up or center >= wanted)
-    and (direction is not :down or center <= wanted)
-    and is_legal(center, channel, rasters, licensed)
-}
-
-// Whether `center` is nearer the wanted frequency than `other`, or as near and no higher.
-pub spec fn is_as_good(center: Hertz, other: Hertz, wanted: Hertz) -> Bool {
-  (center - wanted).abs() < (other - wanted).abs()
-    or ((center - wanted).abs() == (other - wanted).abs() and center <= other)
-}
 
 // Finds the center from `from` to `to` inclusive that `check` would accept and that's nearest the
 // wanted frequency in that direction. Of two that are equally near, it gives the lower. If there
@@ -225,62 +155,52 @@ pub fn Licenses.nearest_center<n>(
   find_nearest(@runs(), wanted, channel, rasters, from, to, direction, home)
 }
 
-// All the work of a search. It takes a slice, so that its claims are proved for a table of any
-// size.
-fn find_nearest(
+// The rest are the terms that the claims above use, and that a caller's claims may use too.
+
+// Whether each hertz is in both lists or in neither.
+pub spec fn is_same_spectrum(these: [Block], those: [Block]) -> Bool {
+  every hertz: Hertz { runs.covers(these, hertz) == runs.covers(those, hertz) }
+}
+
+// Whether the center is on the raster and within any sync limit, with both guard-widened edges
+// inside one run. A check, a list and a search are each proved against this one definition.
+pub spec fn is_legal(center: Hertz, channel: Channel, rasters: Rasters, licensed: [Block]) -> Bool {
+  rasters.is_usable(center)
+    and runs.spans(licensed, channel.lower_edge(center), channel.upper_edge(center))
+}
+
+// The first rule that a carrier fails.
+pub spec fn expected(
+  center: Hertz,
+  channel: Channel,
+  rasters: Rasters,
   licensed: [Block],
+) -> Verdict {
+  if not grid.is_point(center, rasters.origin, rasters.channel_step) { return :off_raster }
+  verdict = expected_of_edges(licensed, channel, center)
+  if verdict is not :accepted { return verdict }
+  if rasters.is_near_sync(center) { :accepted } else { :too_far_from_sync }
+}
+
+// Whether a search may give this center: it's legal, in the band and in the right direction.
+pub spec fn is_candidate(
+  center: Hertz,
   wanted: Hertz,
   channel: Channel,
   rasters: Rasters,
   from: Hertz,
   to: Hertz,
   direction: Direction,
-  home: Hertz?,
-) -> Found? {
-  proved require runs.are_apart(licensed)
-  claim never allocates
-  claim never frees
-  claim never panics
-  claim terminates
-  claim if result is some(found) { found.sync_offset == rasters.sync_offset(found.center) }
-  claim match result {
-    some(found) if found.is_fallback =>
-      home == found.center and is_legal(found.center, channel, rasters, licensed)
-    some(found) =>
-      is_candidate(found.center, wanted, channel, rasters, from, to, direction, licensed)
-    none => not (home is some(given) and is_legal(given, channel, rasters, licensed))
-  }
-
-  claim every other: Hertz {
-    if is_candidate(other, wanted, channel, rasters, from, to, direction, licensed) {
-      result is some(found) and not found.is_fallback and is_as_good(found.center, other, wanted)
-    }
-  }
-
-  var below: Hertz? = none, above: Hertz? = none
-  if direction is not :up {
-    below = search.highest(licensed, channel, rasters, from, min(to, wanted))
-  }
-
-  if direction is not :down {
-    above = search.lowest(licensed, channel, rasters, max(from, wanted), to)
-  }
-
-  center = if below is some(low) and above is some(high) {
-    if wanted - low <= high - wanted { low } else { high }
-  } else {
-    (below else above) else return fall_back(licensed, try home, channel, rasters)
-  }
-
-  Found { center, sync_offset: rasters.sync_offset(center) }
+  licensed: [Block],
+) -> Bool {
+  from <= center <= to
+    and (direction is not :up or center >= wanted)
+    and (direction is not :down or center <= wanted)
+    and is_legal(center, channel, rasters, licensed)
 }
 
-// The licenses, the channel or the rasters may have changed since the home center was chosen, so it
-// has to pass a check like any other center. It's inline to save a call.
-inline fn fall_back(licensed: [Block], home: Hertz, channel: Channel, rasters: Rasters) -> Found? {
-  proved require runs.are_apart(licensed)
-
-  answer = decide(licensed, home, channel, rasters)
-  if answer.verdict is not :accepted { return none }
-  Found { center: home, sync_offset: answer.sync_offset, is_fallback: true }
+// Whether `center` is nearer the wanted frequency than `other`, or as near and no higher.
+pub spec fn is_as_good(center: Hertz, other: Hertz, wanted: Hertz) -> Bool {
+  (center - wanted).abs() < (other - wanted).abs()
+    or ((center - wanted).abs() == (other - wanted).abs() and center <= other)
 }

@@ -54,7 +54,7 @@ proof fn runs_give_the_blocks_verdict(
 ) {
   require runs.are_apart(joined)
   require every hertz: Hertz { runs.covers(joined, hertz) == runs.covers(blocks, hertz) }
-  claim edges.expected(joined, channel, center) == edge_verdict(blocks, center, channel)
+  claim raster.expected_of_edges(joined, channel, center) == edge_verdict(blocks, center, channel)
 
   lower = twice_edge(center, channel, :lower)
   upper = twice_edge(center, channel, :upper)
@@ -72,7 +72,7 @@ proof fn runs_give_the_blocks_verdict(
 // If two lists cover the same spectrum, a point that's in one is in the other. It's in half hertz.
 proof fn point_is_in_both(these: [Block], those: [Block], point: Int) {
   require every hertz: Hertz { runs.covers(these, hertz) == runs.covers(those, hertz) }
-  claim if edges.spans_halves(these, point, point) { edges.spans_halves(those, point, point) }
+  claim if raster.spans_halves(these, point, point) { raster.spans_halves(those, point, point) }
 
   if these.first_where(block => 2 * block.low <= point <= 2 * block.high) is some(block) {
     // The point is in this hertz of the block, or at one end of it.

@@ -4,7 +4,8 @@
 # proved for any slice. So this pins the methods' code to that. It reads the text, and isn't a proof.
 set -eu
 
-# Prints the code of each generic function, without its signature, claims or comments.
+# Prints the code of each generic function in raster.stet and its parts, without its signature,
+# claims or comments.
 generic_code() {
   awk '
     { sub(/ *\/\/.*/, "") }
@@ -15,7 +16,7 @@ generic_code() {
     /^[^ ].*}$/ { sub(/^[^{]*\{ /, ""); sub(/ }$/, ""); print; next }
     body && !claim { sub(/^  /, ""); print }
     /^[^ ].*\{$/ { body = 1 }
-  ' raster.stet
+  ' raster.stet $(grep -l '^part of raster$' *.stet)
 }
 
 expected='var slots = [Block { low: 0, high: 1 }; n]
@@ -23,7 +24,7 @@ run_count = runs.join(blocks, edit slots)
 Licenses { slots, run_count }
 @slots[..@run_count]
 answer = decide(@runs(), center, channel, rasters)
-planning.centers(@runs(), channel, rasters, from, to)
+list_centers(@runs(), channel, rasters, from, to)
 find_nearest(@runs(), wanted, channel, rasters, from, to, direction, home)'
 
 if [ "$(generic_code)" != "$expected" ]; then
