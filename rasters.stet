@@ -52,59 +52,36 @@ internal spec fn Rasters.is_usable(self, center: Int) -> Bool {
 // The lowest usable center from `low` to `high`.
 internal fn Rasters.lowest_usable(self, low: Hertz, high: Hertz) -> Hertz? {
   claim if result is some(found) { low <= found <= high and @is_usable(found) }
-
   claim every center in low..=high {
     if @is_usable(center) { result is some(found) and found <= center }
   }
 
-  gap = (@origin - low).floor_mod(@channel_step)
-  if gap > high - low { return none }
-  first = low + gap
-  limit = @sync_limit else return first
-  start = first - @sync_start()
-  most = (high - first) / @channel_step
-  prove every center in low..=high {
-    if @is_usable(center) {
-      any count in 0..=most {
-        center == first + count * @channel_step
-          and grid.is_near(start + count * @channel_step, 0, @sync_step, limit)
-      }
-    }
-  } by {
-    steps_between(first, center, @origin, @channel_step)
-    spec count = (center - first).floor_div(@channel_step)
-    prove 0 <= count <= most and grid.is_near(start + count * @channel_step, 0, @sync_step, limit)
-  }
-
-  first + @channel_step * try strides.until_near(start, @channel_step, @sync_step, limit, most)
+  @first_usable(low, high, 1)
 }
 
 // The highest usable center from `low` to `high`.
 internal fn Rasters.highest_usable(self, low: Hertz, high: Hertz) -> Hertz? {
   claim if result is some(found) { low <= found <= high and @is_usable(found) }
-
   claim every center in low..=high {
     if @is_usable(center) { result is some(found) and found >= center }
   }
 
-  gap = (high - @origin).floor_mod(@channel_step)
-  if gap > high - low { return none }
-  last = high - gap
-  limit = @sync_limit else return last
-  start = @sync_start() - last  // A walk down is a walk up in a mirror.
-  most = (last - low) / @channel_step
-  prove every center in low..=high {
-    if @is_usable(center) {
-      any count in 0..=most {
-        center == last - count * @channel_step
-          and grid.is_near(start + count * @channel_step, 0, @sync_step, limit)
-      }
-    }
-  } by {
-    steps_between(center, last, @origin, @channel_step)
-    spec count = (last - center).floor_div(@channel_step)
-    prove 0 <= count <= most and grid.is_near(start + count * @channel_step, 0, @sync_step, limit)
-  }
+  @first_usable(high, low, -1)
+}
 
-  last - @channel_step * try strides.until_near(start, @channel_step, @sync_step, limit, most)
+// Which way a walk goes: 1 is up, and -1 is down.
+type Sign = Int where it == 1 or it == -1
+
+// The first usable center on a walk from `start` to `end`. A walk down is a walk up in a mirror.
+// It's inline so that each caller's sign is a constant, and costs nothing.
+inline fn Rasters.first_usable(self, start: Hertz, end: Hertz, sign: Sign) -> Hertz? {
+  gap = (sign * (@origin - start)).floor_mod(@channel_step)
+  if gap > sign * (end - start) { return none }
+  first = start + sign * gap
+  limit = @sync_limit else return first
+  past_sync = sign * (first - @sync_start())
+  most = sign * (end - first) / @channel_step
+  proof walk_meets_each_center(self, first, end, sign, limit)
+  count = try strides.until_near(past_sync, @channel_step, @sync_step, limit, most)
+  first + sign * (count * @channel_step)
 }
