@@ -40,7 +40,9 @@ fn list_centers(
   found
 }
 
-// Appends the raster's points from `low` to `high`.
+// Appends the raster's points from `low` to `high`. With no sync limit, `push_usable` would give
+// the same list, but it divides for each center where this only adds, and takes about 7 times as
+// long.
 fn push_points(edit found: List<Hertz>, low: Hertz, high: Hertz, rasters: Rasters) {
   proved require is_rising(found) and every center in found { center < low }
   claim is_rising(found)
