@@ -320,7 +320,7 @@ fn home_comes_last<n>(
 
 // With no sync limit, giving a sync origin, moving it or taking it away changes no verdict and no
 // planner's list.
-fn ignores_sync_origin<n>(
+fn no_limit_ignores_sync_origin<n>(
   licenses: Licenses<n>,
   center: Hertz,
   channel: Channel,
@@ -341,68 +341,54 @@ fn ignores_sync_origin<n>(
       == licenses.legal_centers(channel, moved, from, to)
 }
 
-// A generic function is only proved at the sizes that it's called with, so this calls the six
-// above, and through them each method of `Licenses`, at the sizes that a radio is likely to have.
-// It never runs. For the other sizes, see test/sizes.sh.
-pub fn at_likely_sizes(blocks: [Block], center: Hertz, channel: Channel, rasters: Rasters) {
-  at_sizes_up_to<64>(blocks, center, channel, rasters)
-  at_powers_of_two_up_to<65_536>(blocks, center, channel, rasters)
-}
-
-pub fn at_sizes_up_to<n>(blocks: [Block], center: Hertz, channel: Channel, rasters: Rasters) {
-  at_size<n>(blocks, center, channel, rasters)
-  if n > 0 { at_sizes_up_to<n - 1>(blocks, center, channel, rasters) }
-}
-
-pub fn at_powers_of_two_up_to<n>(
-  blocks: [Block],
-  center: Hertz,
-  channel: Channel,
-  rasters: Rasters,
-) {
-  at_size<n>(blocks, center, channel, rasters)
-  if n > 1 {
-    at_powers_of_two_up_to<n / 2>(blocks, center, channel, rasters)
-  }
-}
-
-pub fn at_size<n>(blocks: [Block], center: Hertz, channel: Channel, rasters: Rasters) {
-  _ = load_then_check<n>(blocks, center, channel, rasters) catch _ {}
-  _ = load_then_list<n>(blocks, channel, rasters, 0, center) catch _ {}
-  _ = load_then_search<n>(blocks, center, channel, rasters, 0, center, :either, center) catch _ {}
-  _ = check_agrees_with_search<n>(
-    Licenses<n>.load(blocks),
-    center,
-    channel,
-    rasters,
-    0,
-    center,
-    :either,
-    center,
-  ) catch _ {}
-  _ = home_comes_last<n>(
-    Licenses<n>.load(blocks),
-    center,
-    channel,
-    rasters,
-    0,
-    center,
-    :either,
-    center,
-  ) catch _ {}
-  _ = ignores_sync_origin<n>(
-    Licenses<n>.load(blocks),
-    center,
-    channel,
-    rasters,
-    none,
-    0,
-    center,
-  ) catch _ {}
-}
-
 // The frequency that's reported for an edge is exact, or else half a hertz further out.
 pub proof fn edges_round_outward(center: Hertz, channel: Channel) {
   claim 0 <= twice_edge(center, channel, :lower) - 2 * channel.edge(:lower, center) <= 1
   claim 0 <= 2 * channel.edge(:upper, center) - twice_edge(center, channel, :upper) <= 1
+}
+
+// Stet proves a generic function only at the sizes that some code calls it with. So the rest of
+// this file calls the six above, and through them each method of `Licenses`, at the sizes that a
+// radio is likely to have. It never runs. For the other sizes, see test/sizes.sh.
+
+// The arguments of those calls. They only make the calls compile, and narrow nothing: once a call
+// has named a size, the function's claims are proved for all arguments at that size.
+pub data Inputs {
+  blocks: List<Block>,
+  center: Hertz,
+  channel: Channel,
+  rasters: Rasters,
+  from: Hertz,
+  to: Hertz,
+  direction: Direction,
+  home: Hertz,
+  sync_origin: Hertz?,
+}
+
+pub fn at_likely_sizes(inputs: Inputs) {
+  at_sizes_up_to<64>(inputs)
+  at_powers_of_two_up_to<65_536>(inputs)
+}
+
+pub fn at_sizes_up_to<n>(inputs: Inputs) {
+  at_size<n>(inputs)
+  if n > 0 { at_sizes_up_to<n - 1>(inputs) }
+}
+
+pub fn at_powers_of_two_up_to<n>(inputs: Inputs) {
+  at_size<n>(inputs)
+  if n > 1 { at_powers_of_two_up_to<n / 2>(inputs) }
+}
+
+// Has every rule in this file proved for a table with room for n blocks.
+pub fn at_size<n>(inputs: Inputs) {
+  Inputs { blocks, center, channel, rasters, from, to, direction, home, sync_origin } = inputs
+  _ = load_then_check<n>(blocks, center, channel, rasters)
+  _ = load_then_list<n>(blocks, channel, rasters, from, to)
+  _ = load_then_search<n>(blocks, center, channel, rasters, from, to, direction, home)
+
+  licenses = Licenses<n>.load(blocks)
+  _ = check_agrees_with_search(licenses, center, channel, rasters, from, to, direction, home)
+  _ = home_comes_last(licenses, center, channel, rasters, from, to, direction, home)
+  _ = no_limit_ignores_sync_origin(licenses, center, channel, rasters, sync_origin, from, to)
 }
