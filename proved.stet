@@ -336,9 +336,12 @@ fn no_limit_ignores_sync_origin<n>(
   var first = Answer {}, second = Answer {}
   licenses.check(center, channel, given, edit first)
   licenses.check(center, channel, moved, edit second)
-  first.verdict == second.verdict
-    and licenses.legal_centers(channel, given, from, to)
-      == licenses.legal_centers(channel, moved, from, to)
+  given_list = licenses.legal_centers(channel, given, from, to)
+  moved_list = licenses.legal_centers(channel, moved, from, to)
+
+  // Without this step, the proof takes ten times as long.
+  proof same_members_sorted(given_list, moved_list, (a, b) => a < b)
+  first.verdict == second.verdict and given_list == moved_list
 }
 
 // The frequency that's reported for an edge is exact, or else half a hertz further out.
