@@ -2,6 +2,8 @@
 import ./grid { Hertz, Width }
 import ./runs { Block }
 
+part verdict
+
 // A carrier's shape, wherever it's centered.
 pub data Channel { bandwidth: Width, lower_guard: Hertz, upper_guard: Hertz }
 

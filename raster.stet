@@ -1,6 +1,6 @@
 // Decides whether a radio may tune to a carrier. All frequencies are whole numbers of hertz.
 //
-// This file is the interface. The work of a check, a list and a search is in its three parts.
+// This file is the interface. The work of a check, a list and a search is in its parts.
 
 pub module
 
@@ -10,10 +10,10 @@ must terminate
 
 import ./edges
 import ./grid
-import ./rasters
 import ./runs
+import ./strides
 
-part checking, planning, search
+part checking, planning, search, sync, proofs/sync
 
 // A frequency, or a distance between two. For a number from outside, use `Hertz.of(n)`.
 pub type Hertz = grid.Hertz
@@ -21,9 +21,31 @@ pub type Hertz = grid.Hertz
 // A bandwidth or a raster's step, which can't be zero.
 pub type Width = grid.Width
 
-// The channel raster's `origin` and `channel_step`, the `sync_step`, and an optional `sync_origin`
-// and `sync_limit`. Its `has_center(center)` and `sync_offset(center)` need no table.
-pub type Rasters = rasters.Rasters
+// The channel raster has a point at `origin`. The sync raster has one at `sync_origin`, or at
+// `origin` if that's left out. Each runs in both directions from its point. If there's a
+// `sync_limit`, a center may be at most that far from a sync point.
+pub data Rasters {
+  origin: Hertz,
+  channel_step: Width,
+  sync_step: Width,
+  sync_origin: Hertz? = none,
+  sync_limit: Hertz? = none,
+}
+
+// Whether a center is a whole number of channel steps from the origin.
+pub fn Rasters.has_center(self, center: Hertz) -> Bool {
+  claim result == grid.is_point(center, @origin, @channel_step)
+
+  grid.has_point(center, @origin, @channel_step)
+}
+
+// The distance from a center to the nearest sync point.
+pub fn Rasters.sync_offset(self, center: Hertz) -> Hertz {
+  claim grid.is_distance_to_nearest(result, center, @sync_start(), @sync_step)
+  claim 2 * result <= @sync_step
+
+  grid.distance_to_nearest(center, @sync_start(), @sync_step)
+}
 
 // The spectrum from `low` to `high`. Two blocks touch if one's `high` is the other's `low`.
 pub type Block = runs.Block
@@ -58,14 +80,8 @@ pub type Channel = edges.Channel
 
 pub type Edge = edges.Edge
 
-// The rules are tried in this order, and the lower edge before the upper.
-pub type Verdict =
-  | unchecked  // No check has written to this Answer yet.
-  | accepted
-  | off_raster             // The center isn't a whole number of steps from the origin.
-  | unlicensed_edge(Edge)  // This edge isn't in any block.
-  | crosses_gap(Edge)      // Both edges are licensed, but a gap cuts this one off from the center.
-  | too_far_from_sync      // The sync offset is more than the sync limit.
+// `:accepted`, or the first rule that a carrier failed. verdict.stet lists them.
+pub type Verdict = edges.Verdict
 
 // Make one with `Answer {}` before the tuning loop. Each check overwrites all of it.
 pub data Answer { verdict: Verdict = :unchecked, sync_offset: Hertz = 0 }

@@ -1,4 +1,4 @@
-part of rasters
+part of raster
 
 // Each usable center from `first` to `end` is some count of channel steps from `first`, at which
 // the walk in `first_usable` comes near a sync point.

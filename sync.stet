@@ -1,56 +1,27 @@
-// The channel raster and the sync raster, and the centers that they allow between them.
-import ./grid { Hertz, Width }
-import ./strides
-
-part proofs/rasters
-
-// The channel raster has a point at `origin`. The sync raster has one at `sync_origin`, or at
-// `origin` if that's left out. Each runs in both directions from its point. If there's a
-// `sync_limit`, a center may be at most that far from a sync point.
-pub data Rasters {
-  origin: Hertz,
-  channel_step: Width,
-  sync_step: Width,
-  sync_origin: Hertz? = none,
-  sync_limit: Hertz? = none,
-}
+// Finds the channel raster's points that a sync limit allows.
+part of raster
 
 // Where the sync raster starts.
-internal fn Rasters.sync_start(self) -> Hertz {
+fn Rasters.sync_start(self) -> Hertz {
   // Other claims call this, so a slip here would change them along with the code.
   claim if @sync_origin is some(given) { result == given } else { result == @origin }
 
   @sync_origin else @origin
 }
 
-// Whether a center is a whole number of channel steps from the origin.
-pub fn Rasters.has_center(self, center: Hertz) -> Bool {
-  claim result == grid.is_point(center, @origin, @channel_step)
-
-  grid.has_point(center, @origin, @channel_step)
-}
-
-// The distance from a center to the nearest sync point.
-pub fn Rasters.sync_offset(self, center: Hertz) -> Hertz {
-  claim grid.is_distance_to_nearest(result, center, @sync_start(), @sync_step)
-  claim 2 * result <= @sync_step
-
-  grid.distance_to_nearest(center, @sync_start(), @sync_step)
-}
-
 // Whether a sync point is within the limit of the center, or there's no limit.
-internal spec fn Rasters.is_near_sync(self, center: Int) -> Bool {
+spec fn Rasters.is_near_sync(self, center: Int) -> Bool {
   limit = @sync_limit else return true
   grid.is_near(center, @sync_start(), @sync_step, limit)
 }
 
 // Whether the center is on the channel raster, and within any sync limit.
-internal spec fn Rasters.is_usable(self, center: Int) -> Bool {
+spec fn Rasters.is_usable(self, center: Int) -> Bool {
   grid.is_point(center, @origin, @channel_step) and @is_near_sync(center)
 }
 
 // The lowest usable center from `low` to `high`.
-internal fn Rasters.lowest_usable(self, low: Hertz, high: Hertz) -> Hertz? {
+fn Rasters.lowest_usable(self, low: Hertz, high: Hertz) -> Hertz? {
   claim if result is some(found) { low <= found <= high and @is_usable(found) }
   claim every center in low..=high {
     if @is_usable(center) { result is some(found) and found <= center }
@@ -60,7 +31,7 @@ internal fn Rasters.lowest_usable(self, low: Hertz, high: Hertz) -> Hertz? {
 }
 
 // The highest usable center from `low` to `high`.
-internal fn Rasters.highest_usable(self, low: Hertz, high: Hertz) -> Hertz? {
+fn Rasters.highest_usable(self, low: Hertz, high: Hertz) -> Hertz? {
   claim if result is some(found) { low <= found <= high and @is_usable(found) }
   claim every center in low..=high {
     if @is_usable(center) { result is some(found) and found >= center }
