@@ -1,8 +1,11 @@
 # raster
 
-A package that a radio's tuning loop calls on each retune, to decide whether a carrier is on the channel raster and inside the operator's licensed spectrum. After a rejection, a search finds the nearest center that works, or falls back on the site's home center. Neither touches the heap. Planning tools use the same package to list every legal center in a band.
+This package tells a radio whether it may tune to a carrier. The tuning loop calls it on each retune, and learns whether the carrier is on the channel raster and inside the operator's licensed spectrum. After a rejection, the package can search for the nearest center that works. Neither job touches the heap. Planning tools use the same package to list every legal center in a band.
 
-Add it to a program with `stet add PATH/TO/THIS/FOLDER radio/raster`. All frequencies are whole hertz.
+Add it to a program with `stet add PATH/TO/THIS/FOLDER radio/raster`. Each example on this page is a whole program, and is followed by what it prints. To try one, save it as src/main.stet and run `stet run src/main.stet`. All frequencies are whole hertz.
+
+## Check a retune
+Load the licensed blocks once, and then check each center against them.
 
 ```stet
 import radio/raster { Answer, Block, Channel, Licenses, Rasters }
@@ -10,56 +13,30 @@ import radio/raster { Answer, Block, Channel, Licenses, Rasters }
 const mhz = 1_000_000
 
 fn main() {
-  // Once, at startup. This table has room for 8 blocks, and these two touch.
+  // Do this once, at startup. The table has room for 8 blocks, and these two touch.
   licenses = Licenses<8>.load([
     Block { low: 3400 * mhz, high: 3420 * mhz },
     Block { low: 3420 * mhz, high: 3440 * mhz },
   ])
 
-  rasters = Rasters { origin: 3000 * mhz, channel_step: 5 * mhz, sync_step: 1_440_000 }
   channel = Channel { bandwidth: 20 * mhz, lower_guard: 500_000, upper_guard: 250_000 }
+  rasters = Rasters { origin: 3000 * mhz, channel_step: 5 * mhz, sync_step: 1_440_000 }
   var answer = Answer {}
 
-  // On each retune.
+  // Do this on each retune.
   licenses.check(3420 * mhz, channel, rasters, edit answer)
   if answer.verdict is :accepted {
-    Console.print("{answer.sync_offset} Hz from a sync point")  // 480000 Hz from a sync point
+    Console.print("accepted, {answer.sync_offset} Hz from a sync point")
+  } else {
+    Console.print("rejected: {answer.verdict}")
   }
-
-  // If the band plan's sync points count from somewhere other than `origin`, say where.
-  shifted = Rasters { ..rasters, sync_origin: 150_000 }
-  licenses.check(3420 * mhz, channel, shifted, edit answer)
-  Console.print("{answer.sync_offset} Hz from a sync point")  // 150000 Hz from a sync point
-
-  // Handsets only look this close to a sync point, so 3420 MHz is now turned away.
-  strict = Rasters { ..rasters, sync_limit: 300_000 }
-  licenses.check(3420 * mhz, channel, strict, edit answer)
-  if answer.verdict is not :accepted {
-    Console.print("{answer.verdict}")  // too_far_from_sync
-
-    // Steer to the nearest center that works, in a band that the radio can tune.
-    match licenses.nearest_center(3420 * mhz, channel, strict, 3300 * mhz, 3800 * mhz, :either) {
-      some(found) => Console.print("tune to {found.center} Hz")  // tune to 3415000000 Hz
-      none => Console.print("no center works")
-    }
-  }
-
-  // A narrow band keeps the hop small. This one has no center, so the search goes home.
-  (from, to) = (3419 * mhz, 3421 * mhz)
-  match licenses.nearest_center(3420 * mhz, channel, strict, from, to, :either, home: 3415 * mhz) {
-    some(found) => {
-      hop = if found.is_fallback { "long" } else { "short" }
-      Console.print("a {hop} hop to {found.center} Hz")  // a long hop to 3415000000 Hz
-    }
-    none => Console.print("nothing in the band works, and nor does the home center")
-  }
-
-  // Offline. This prints [3415000000, 3420000000, 3425000000].
-  Console.print("{licenses.legal_centers(channel, rasters, 3300 * mhz, 3800 * mhz)}")
 }
 ```
+```text
+accepted, 480000 Hz from a sync point
+```
 
-A check writes the sync offset, and one of these verdicts. The rules are tried from top to bottom, and the lower edge before the upper.
+A check writes one of these verdicts. The rules are tried from top to bottom, and the lower edge before the upper. An `Answer` that no check has written says `:unchecked`.
 
 | Verdict | Meaning |
 |-|-|
@@ -69,25 +46,141 @@ A check writes the sync offset, and one of these verdicts. The rules are tried f
 | `:too_far_from_sync` | A `sync_limit` is given, and the sync offset is more than it. |
 | `:accepted` | No rule failed. |
 
+- Whatever the verdict is, a check also writes the sync offset, which is the distance from the carrier's center to the nearest sync point.
 - `channel.edge(edge, center)` gives the offending edge's frequency.
-- `load` takes blocks in any order, and uses no heap either. It fails with `:too_many_blocks` or `:overlapping_block(index)`.
+- `load` takes blocks in any order, and uses no heap either. It fails with `:too_many_blocks`, or with `:overlapping_block(index)` if a block overlaps or repeats an earlier one.
 - **Blocks only touch if one's `high` equals the next one's `low`.** Blocks written 100 to 199 and 200 to 299 are one hertz apart, so they load without complaint, and a carrier across them is turned away. If your license means them to touch, write 100 to 200 and 200 to 299.
-- A negative frequency, guard or sync limit, a bandwidth or step of zero, or a block whose `low` isn't below its `high` is a caller's mistake, and panics where the value is made. Test numbers from outside with `Hertz.of(n)`, `Width.of(n)` and `low < high`.
-- The sync points are `sync_origin` and every whole number of sync steps above and below it. It can be any frequency from 0 Hz up, on the channel raster or not. If it's left out or `none`, they count from `origin`. The offset is measured from the carrier's center.
-- `sync_limit` is the largest sync offset that a check, a list or a search allows. A limit of 0 allows only the sync points themselves. If it's left out or `none`, the offset never rejects a carrier.
-- Handle a bad number before you give it as a sync origin, a sync limit or a home center, as in `sync_limit: Hertz.of(n) else fail …`. A bare `Hertz.of(n)` is `none` for a negative number, which would count as giving no sync origin, no limit or no home center.
-
-`nearest_center(wanted, channel, rasters, from, to, direction)` returns a `Found`, with a `center`, its `sync_offset` and `is_fallback`, or `none` if no center works.
-- The direction is `:up` (at or above `wanted`), `:down` (at or below) or `:either`. Of two centers that are equally near, the lower wins.
-- `from` and `to` are a band, as for a list. It limits centers, includes both ends, and is empty if it's backward.
-- `wanted` may be off the raster, unlicensed or outside the band. The answer may be in any run, however far away, so use the band to say how far the radio may go.
-
-Add `home: …` to give the search a home center.
-- If the search finds a center in its band and direction, that's the answer, even if the home center is nearer. `is_fallback` is false, even if it found the home center itself.
-- If it finds nothing, the answer is the home center with its sync offset, and `is_fallback` is true. The band and the direction don't limit the home center, so a search in a backward band falls back too.
-- **A search only falls back on a home center that a check accepts,** with the same channel and rasters. Otherwise it gives `none`, so keep handling that. A home center can stop working when the licenses, the bandwidth or the sync limit change. To learn why, or to find out at startup, `check` it.
 
 demo/main.stet shows each verdict. Build it with `stet build demo/main.stet -o tmp/demo`, and run `tmp/demo`.
+
+## Place the sync points, and limit the offset
+`Rasters` has two more settings, which are both optional.
+
+```stet
+import radio/raster { Answer, Block, Channel, Licenses, Rasters }
+
+const mhz = 1_000_000
+
+fn main() {
+  licenses = Licenses<8>.load([Block { low: 3400 * mhz, high: 3440 * mhz }])
+  channel = Channel { bandwidth: 20 * mhz, lower_guard: 500_000, upper_guard: 250_000 }
+  rasters = Rasters {
+    origin: 3000 * mhz,
+    channel_step: 5 * mhz,
+    sync_step: 1_440_000,
+    sync_origin: 150_000,  // The sync points count from here.
+    sync_limit: 300_000,   // Handsets only look this close to one.
+  }
+
+  var answer = Answer {}
+  for center in [3420 * mhz, 3425 * mhz] {
+    licenses.check(center, channel, rasters, edit answer)
+    Console.print("{answer.verdict}, {answer.sync_offset} Hz from a sync point")
+  }
+}
+```
+```text
+accepted, 150000 Hz from a sync point
+too_far_from_sync, 530000 Hz from a sync point
+```
+
+- The sync points are `sync_origin` and every whole number of sync steps above and below it. It can be any frequency from 0 Hz up, on the channel raster or not. If it's left out or `none`, they count from `origin`.
+- `sync_limit` is the largest sync offset that a check, a list or a search allows. A limit of 0 allows only the sync points themselves. If it's left out or `none`, the offset never rejects a carrier.
+- **With no sync origin, writing the same channel raster from another origin can move the sync points.** Channels every 30 kHz are the same from 0 Hz as from 3000 MHz. But with a sync step of 1.44 MHz, 3,459,360,000 Hz is a sync point if `origin` is 3000 MHz, and is 480 kHz from one if it's 0 Hz. So a sync limit would accept different centers. Give a `sync_origin` to keep the sync points where they are.
+
+## Search for a center that works
+After a rejection, `nearest_center(wanted, channel, rasters, from, to, direction)` finds the nearest center that a check accepts. It returns a `Found`, with a `center`, its `sync_offset` and `is_fallback`, or `none` if no center works.
+
+```stet
+import radio/raster { Block, Channel, Found, Licenses, Rasters }
+
+const mhz = 1_000_000
+
+fn report(outcome: Found?) {
+  match outcome {
+    some(found) if found.is_fallback => Console.print("go home to {found.center} Hz")
+    some(found) => Console.print("tune to {found.center} Hz")
+    none => Console.print("no center works")
+  }
+}
+
+fn main() {
+  licenses = Licenses<8>.load([Block { low: 3400 * mhz, high: 3440 * mhz }])
+  channel = Channel { bandwidth: 20 * mhz, lower_guard: 500_000, upper_guard: 250_000 }
+  rasters = Rasters { origin: 3000 * mhz, channel_step: 5 * mhz, sync_step: 1_440_000 }
+
+  // This is off the raster, and its upper edge is unlicensed.
+  wanted = 3432 * mhz
+  report(licenses.nearest_center(wanted, channel, rasters, 3300 * mhz, 3800 * mhz, :either))
+
+  // A narrow band keeps the hop small. This one has no center, so only a home center helps.
+  (from, to) = (3430 * mhz, 3435 * mhz)
+  report(licenses.nearest_center(wanted, channel, rasters, from, to, :either))
+  report(licenses.nearest_center(wanted, channel, rasters, from, to, :either, home: 3415 * mhz))
+}
+```
+```text
+tune to 3425000000 Hz
+no center works
+go home to 3415000000 Hz
+```
+
+- The direction is `:up` (at or above `wanted`), `:down` (at or below) or `:either`. Of two centers that are equally near, the lower wins.
+- `from` and `to` are a band. It limits the centers and not the edges, includes both of its ends, and is empty if it's backward.
+- `wanted` may be off the raster, unlicensed or outside the band. The answer may be in any run of touching blocks, however far away, so use the band to say how far the radio may go.
+
+A home center is optional, and is where the radio goes when the search finds nothing.
+- If the search finds a center in its band and direction, that's the answer, even if the home center is nearer. `is_fallback` is false, even if it found the home center itself.
+- If it finds nothing, the answer is the home center with its sync offset, and `is_fallback` is true. The band and the direction don't limit the home center, so a search in a backward band falls back too.
+- **A search only falls back on a home center that a check accepts,** with the same channel and rasters. Otherwise it gives `none`, even if only the sync limit rejects the home center, so keep handling that. A home center can stop working when the licenses, the bandwidth or the sync limit change. To learn why, or to find out at startup, `check` it.
+
+## List the legal centers in a band
+`legal_centers` lists every center in a band that a check accepts, in rising order. Its band works as a search's does.
+
+```stet
+import radio/raster { Block, Channel, Licenses, Rasters }
+
+const mhz = 1_000_000
+
+fn main() {
+  licenses = Licenses<8>.load([Block { low: 3400 * mhz, high: 3440 * mhz }])
+  channel = Channel { bandwidth: 20 * mhz, lower_guard: 500_000, upper_guard: 250_000 }
+  rasters = Rasters { origin: 3000 * mhz, channel_step: 5 * mhz, sync_step: 1_440_000 }
+  Console.print("{licenses.legal_centers(channel, rasters, 3300 * mhz, 3800 * mhz)}")
+}
+```
+```text
+[3415000000, 3420000000, 3425000000]
+```
+
+A list allocates, so keep it out of the tuning loop. It takes 8 bytes for each center, so list a huge band in parts, and start each part one hertz above the end of the last.
+
+## Take numbers and settings from outside
+A negative frequency, guard or sync limit, a bandwidth or step of zero, or a block whose `low` isn't below its `high` is a caller's mistake. It's checked at run time, and panics in your code where the value is made, before the package sees it. So test a number from outside first, with `Hertz.of(n)`, `Width.of(n)` or `low < high`.
+
+**A sync origin, sync limit or home center that turns into `none` counts as left out,** so a mistyped limit means no limit, and the package can't tell. That can happen in two ways.
+- A conversion gives `none` for a bad value, as `Hertz.of(n)` does for a negative number, and `text.to_int()` for "5k". Handle that before you pass it on, as in `sync_limit: Hertz.of(n) else fail …`.
+- A name is misspelled in a settings file. `json.decode` skips "sync_limt", which leaves no limit. Read settings with `json.decode_strict`, which refuses it.
+
+```stet
+import json { Json }
+import radio/raster { Rasters }
+
+data Settings is Json { rasters: Rasters }
+
+fn main() {
+  text = `{"rasters": {"origin": 0, "channel_step": 30000, "sync_step": 1440000, "sync_limt": 0}}`
+  settings = json.decode_strict<Settings>(text) catch e {
+    Console.print("{e}")
+    return
+  }
+
+  Console.print("{settings.rasters}")
+}
+```
+```text
+"rasters": line 1: sync_limt isn't allowed here. Did you mean sync_limit?
+```
 
 ## What's proved
 These rules are proved all the way from the blocks that you load to the answer that you get. Their claims are in proved.stet, and those about the heap are in raster.stet.
@@ -108,11 +201,13 @@ These rules are proved all the way from the blocks that you load to the answer t
 - Checking, searching (with a home center or without), loading and listing never panic, and always end.
 
 ### Where the proofs stop
-- **Table sizes.** Stet proves the rules above for one size of `Licenses<n>` at a time. That's done for **n from 0 to 64, and each power of two up to 65,536.** At other sizes, the functions that do the work are still proved, for any number of blocks. That the methods just pass the table to those functions is only tested, by test/sizes.sh. To prove the whole list at another size, add a call such as `at_size<100>(…)` to `at_likely_sizes` in proved.stet, and run `stet prove` in this folder.
-- **Memory.** The proofs assume that it doesn't run out, as it could when a huge band is listed. That includes the stack: a table takes 16 bytes for each block that it has room for, and loading may need that much stack, even if you keep the table elsewhere. The proofs also assume the claims of Stet's standard library.
+- **Table sizes.** Stet proves the rules above for one size of `Licenses<n>` at a time. That's done for **n from 0 to 64, and each power of two up to 65,536.** At other sizes, the functions that do the work are still proved, for any number of blocks. That the methods just pass the table to those functions is only tested, by test/sizes.sh. To prove the whole list at another size, add a call such as `at_size<100>(inputs)` to `at_likely_sizes` in proved.stet, and run `stet prove` in this folder.
+- **Memory.** The proofs assume that it doesn't run out, as it could when a huge band is listed. That includes the stack: a table takes 16 bytes for each block that it has room for, and loading may need that much stack, even if you keep the table elsewhere. A table with room for a million blocks works, but one for four million is too big for the stack. The proofs also assume the claims of Stet's standard library.
 - **Your build.** The claims about the heap are checked on this package's own native build. To have them checked on yours, load and check through two functions like these, and run `stet prove`. That also proves, at your own size, which carriers a loaded table accepts. It takes both functions, since one ties the table to your blocks, and the other ties the verdict to the table. If you search, do that through a function with the same two claims about the heap.
 
 ```stet
+import radio/raster { Answer, Block, Channel, Licenses, Rasters }
+
 pub fn load(blocks: [Block]) -> Licenses<100> {
   claim never allocates
   claim never frees
@@ -134,20 +229,35 @@ pub fn retune(
 
   licenses.check(center, channel, rasters, edit answer)
 }
+
+fn main() {
+  licenses = load([Block { low: 100, high: 200 }])
+  channel = Channel { bandwidth: 20, lower_guard: 2, upper_guard: 3 }
+  rasters = Rasters { origin: 0, channel_step: 10, sync_step: 100 }
+  var answer = Answer {}
+  retune(licenses, 150, channel, rasters, edit answer)
+  Console.print("{answer.verdict}")
+}
+```
+```text
+accepted
 ```
 
-## What's checked at run time
-A negative frequency (a sync origin or a home center included), guard or sync limit, a bandwidth or step of zero, and an empty or backward block panic in the caller's code, before the package sees them. test/misuse.sh tries each, and the nearest value that's allowed.
-
-Nothing stops a sync origin, sync limit or home center that your own code has already turned into `none`, as `Hertz.of(n)` does with a negative number, and `text.to_int()` with a typo. It counts as left out, so a mistyped limit means no limit. Handle that `none` before you pass it.
-
 ## What's only tested
-The text of a load error, that a new `Answer` says `:unchecked`, and the times: that a search of 8 blocks takes under a millisecond, with a home center or without (test/speed.sh), and that a list's time doesn't grow with the centers that a limit rules out. The tests also compare checks, lists and searches with a slow model, try the largest numbers and a table of 4,096 blocks, and run this page's examples from another project (test/readme.sh). test/own_size.sh plants bugs at size 100, and expects the proof of `load` and `retune` above to find them.
+These are tested, but not proved.
+- A load error's text says what's wrong, and a new `Answer` says `:unchecked`.
+- Each kind of caller's mistake panics in the caller's code, and the nearest value that's allowed doesn't (test/misuse.sh).
+- A search of 8 blocks takes under a millisecond, with a home center or without (test/speed.sh).
+- A list's time doesn't grow with the number of centers that a sync limit rules out.
+- This page's examples print what it shows (test/readme.sh).
+- The proof of `load` and `retune` above finds bugs that are planted at size 100 (test/own_size.sh).
+
+The tests in tests/ also compare checks, lists and searches with a slow model, and try the largest numbers and a table of 4,096 blocks.
 
 To check a change, run `stet prove --thorough` and then `stet test --thorough --scripts`. It takes both, since only a release enforces the `must` lines, and test/release.sh runs one. Those lines rule out a claim that's merely tested, and a panic or an endless loop anywhere in the package.
 
 ## Speed
-A check is two divisions and at most two binary searches. Loading is quadratic at worst, and a list takes 8 bytes for each center, so list a huge band in parts. A band includes both of its ends, so start each part one hertz above the end of the last. These times are from a shared Xeon server, by bench/main.stet, which builds as the demo does.
+A check is two divisions and at most two binary searches. Loading is quadratic at worst. These times are from a shared Xeon server, by bench/main.stet, which builds as the demo does.
 
 | Blocks | A check, at a random center | Loading, in the worst order | Listing, for each center |
 |-|-|-|-|
@@ -157,7 +267,7 @@ A check is two divisions and at most two binary searches. Loading is quadratic a
 
 A sync limit adds one comparison to a check. A search or a list never visits the centers that a limit rules out, but works out the next one that it allows, in the manner of Euclid's algorithm. A list with a limit takes about 30 ns for each center, and up to about 0.5 µs with the most awkward steps.
 
-A search usually looks at one or two runs. At worst it looks at every run in the band and finds nothing, with steps that are large neighboring Fibonacci numbers. That's the slowest case that we know of, and bench/worst.stet times it. In a large table, a narrow band keeps the worst time down. Falling back adds the time of one check.
+A search usually looks at one or two runs. At worst it looks at every run in the band and finds nothing, with steps that are large neighboring Fibonacci numbers. That's the slowest case that we know of, and bench/worst.stet times it. In a table of thousands of blocks it could stall a tuning loop, so keep the band narrow there. Falling back adds the time of one check.
 
 | Blocks | A usual search, with no limit | With a limit | At worst |
 |-|-|-|-|

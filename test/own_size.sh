@@ -5,6 +5,8 @@
 set -eu
 
 . test/shared/caller.sh
+extract_examples
+recipe=$(grep -l '^pub fn retune(' "$examples"/*.stet)
 missed=0
 
 # Takes what the bug does, what `stet prove` should say of it, and a sed command that plants it.
@@ -19,7 +21,7 @@ expect_found() {
   fi
 
   enter_caller "$planted"
-  readme_examples > src/main.stet
+  cp "$recipe" src/main.stet
   # Without -v, a slow run stops at an example that breaks the caller's claim, and names no method.
   if stet prove -v > printed 2>&1 || ! grep -q "$2" printed; then
     echo "The caller's proof missed a bug that $1. It ended with: $(tail -n 1 printed)"

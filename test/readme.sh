@@ -1,19 +1,16 @@
 #!/bin/sh
-# Proves and runs README.md's examples, in a project that imports the package as a user's does.
+# Proves and runs each of README.md's examples, in a project that imports the package as a user's
+# does, and expects it to print what README.md shows.
 set -eu
 
 . test/shared/caller.sh
+extract_examples
 enter_caller "$package"
 
-readme_examples > src/main.stet
-stet prove
-stet run src/main.stet > printed
-
-diff - printed <<'EXPECTED'
-480000 Hz from a sync point
-150000 Hz from a sync point
-too_far_from_sync
-tune to 3415000000 Hz
-a long hop to 3415000000 Hz
-[3415000000, 3420000000, 3425000000]
-EXPECTED
+for example in "$examples"/*.stet; do
+  echo "Example $(basename "$example" .stet):"
+  cp "$example" src/main.stet
+  stet prove
+  stet run src/main.stet > printed
+  diff "${example%.stet}.text" printed
+done

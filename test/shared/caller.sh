@@ -13,7 +13,13 @@ enter_caller() {
   stet add "$1" radio/raster > added 2>&1 || { cat added; exit 1; }
 }
 
-# Prints the code of README.md's examples.
-readme_examples() {
-  awk '/^```/ { inside = /stet/; if (!inside) print ""; next } inside' "$package/README.md"
+# Writes README.md's examples to $examples, as 1.stet, 2.stet and so on. What it says that each
+# prints goes in 1.text, 2.text and so on.
+extract_examples() {
+  examples=$(mktemp -d "$scratch/XXXXXX")
+  awk -v folder="$examples" '
+    /^```stet$/ { count++ }
+    /^```/ { kind = substr($0, 4); next }
+    kind { print > (folder "/" count "." kind) }
+  ' "$package/README.md"
 }
