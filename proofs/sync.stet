@@ -17,8 +17,6 @@ proof fn walk_meets_each_center(rasters: Rasters, first: Int, end: Int, sign: Si
   } by {
     steps_between(min(first, center), max(first, center), rasters.origin, step)
     spec count = (max(first, center) - min(first, center)).floor_div(step)
-    prove 0 <= count <= sign * (end - first) / step
-    prove center == first + sign * (count * step)
     prove grid.is_near(past_sync + count * step, 0, rasters.sync_step, limit)
   }
 }
